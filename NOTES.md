@@ -1,0 +1,21 @@
+# Notes
+
+## Open questions about the spec
+- **Does a car for a customer's order add to the dealer's days of supply?** Here it does, like any
+  award. Otherwise one dealer would have all its orders filled before the next had any.
+- **What's the selling rate of a dealer that had nothing to sell on any day?** Here it's the rate of
+  all the dealers together, since a rate of zero would count those days against it.
+- **Is a declined car offered again in the same version?** Here it hasn't been built yet, so its
+  options are released, and the next dealer gets its own best choice that fits.
+- **May a dealer decline a customer's car?** Here it may not. Releasing that car's options could
+  leave another customer waiting behind showroom cars that are already promised.
+- **Should as many cars as possible be built?** Here the neediest dealer gets its best choice, even
+  if a lower one would have left options for more cars, or for more orders.
+
+## Rules that must always hold
+1. The factory is never asked for more cars than it makes, or for more of an option than it has.
+2. No customer with a verified order waits because of a car for a showroom.
+3. Days when I had nothing to sell never count against my selling rate.
+4. Each car goes to the dealer with the fewest days of supply, of those that can take one.
+5. I get my best choice that can be built, and never a car that I didn't ask for.
+6. A car that I decline is offered to the others and never again to me, and nobody else loses one.
