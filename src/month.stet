@@ -1,0 +1,128 @@
+// What's known at the start of a month: what the factory can build, and how each dealer stands.
+import json { Json }
+import system
+import ./supply { Rate, Standing }
+
+pub data Month {
+  factory: Factory,
+  period_days: PeriodDays,  // how many days the dealers' recent sales cover
+  dealers: List<Dealer>,
+}
+
+pub type PeriodDays = u16 where it >= 1
+
+pub data Factory {
+  production: u32,
+  limits: Map<Text, u32> = Map(),   // how many cars may have each scarce option
+  versions: Map<Text, List<Text>>,  // the scarce options that each version has
+}
+
+pub data Dealer {
+  name: Text,
+  sold: u32,
+  days_out_of_stock: u16,
+  in_stock: u32,
+  in_transit: u32,
+  orders: List<Order> = [],    // oldest first
+  choices: List<Choice> = [],  // for the showroom, best first
+}
+
+// A customer's order for one car.
+pub data Order { id: Text, version: Text, verified: Bool }
+
+// A version that a dealer wants for its showroom, and the most that it will take.
+pub data Choice { version: Text, quantity: u32 }
+
+Month is Json
+
+// The ways in which a month can contradict itself.
+pub type Mistake =
+  | unknown_option(version: Text, option: Text)
+  | unknown_version(dealer: Text, version: Text)
+  | repeated_dealer(Text)
+  | repeated_order(Text)
+  | out_of_stock_too_long(dealer: Text)
+  | sold_without_stock(dealer: Text)
+  | too_many_sales
+
+Mistake is Shown {
+  fn text(self) -> LogLine {
+    system.unquoted_line(match self {
+      :unknown_option(version, option) => "{version} has \"{option}\", which isn't in the limits"
+      :unknown_version(dealer, version) => "{dealer} wants \"{version}\", which isn't a version"
+      :repeated_dealer(name) => "two dealers are named {name}"
+      :repeated_order(id) => "two orders have the id {id}"
+      :out_of_stock_too_long(dealer) => "{dealer} was out of stock for longer than the period"
+      :sold_without_stock(dealer) => "{dealer} sold cars, but was out of stock on every day"
+      :too_many_sales => "the dealers' sales add up to more than {u32.max_value()}"
+    })
+  }
+}
+
+// A misspelled or repeated field is refused, so that a limit can't be lost unnoticed.
+pub fn Month.from_json(source: [u8]) -> Month { json.decode_strict<Month>(source) }
+
+// Fails with the first mistake that it finds.
+pub fn Month.validate(self) {
+  for version, options in @factory.versions {
+    for option in options {
+      if not @factory.limits.has(option) { fail Mistake.unknown_option(version, option) }
+    }
+  }
+
+  var names = Set<Text>(), order_ids = Set<Text>()
+  for dealer in @dealers {
+    if not names.add(dealer.name) { fail Mistake.repeated_dealer(dealer.name) }
+    for order in dealer.orders {
+      if not order_ids.add(order.id) { fail Mistake.repeated_order(order.id) }
+    }
+
+    @validate_dealer(dealer)
+  }
+
+  if @total_sold() > u32.max_value() { fail Mistake.too_many_sales }
+}
+
+fn Month.validate_dealer(self, dealer: Dealer) {
+  if dealer.days_out_of_stock > @period_days { fail Mistake.out_of_stock_too_long(dealer.name) }
+  if dealer.days_out_of_stock == @period_days and dealer.sold > 0 {
+    fail Mistake.sold_without_stock(dealer.name)
+  }
+
+  wanted = dealer.orders.map(order => order.version) + dealer.choices.map(choice => choice.version)
+  for version in wanted {
+    if not @factory.versions.has(version) { fail Mistake.unknown_version(dealer.name, version) }
+  }
+}
+
+fn Month.total_sold(self) -> i128 { @dealers.sum(dealer => i128(dealer.sold)) }
+
+// All the dealers' sales, over all the days on which they had something to sell.
+fn Month.average_rate(self) -> Rate {
+  days = @dealers.sum(dealer => Int(@period_days) - dealer.days_out_of_stock)
+  if days == 0 { return Rate { sold: 0, days: 1 } }  // At a launch, nobody has had a car yet.
+  Rate { sold: u32(@total_sold()), days }
+}
+
+// Where each dealer of a valid month stands before any award. A dealer that never had anything to
+// sell is taken to sell at the average rate.
+pub fn Month.standings(self) -> List<Standing> {
+  claim result.size == @dealers.size
+  claim every at, dealer in @dealers {
+    result[at].dealer == at and result[at].cars == dealer.in_stock + dealer.in_transit
+  }
+
+  claim every at, dealer in @dealers {
+    if dealer.days_out_of_stock < @period_days {
+      result[at].rate.sold == dealer.sold
+        and result[at].rate.days == @period_days - dealer.days_out_of_stock
+    }
+  }
+
+  average = @average_rate()
+  List.filled_by(@dealers.size, at => {
+    dealer = @dealers[at]
+    rate = supply.selling_rate(dealer.sold, @period_days, dealer.days_out_of_stock) else average
+    Standing { dealer: at, cars: Int(dealer.in_stock) + dealer.in_transit, rate }
+  })
+}

@@ -1,0 +1,54 @@
+import ./samples { dealer_named, factory, month_of, ordered, wants }
+
+fn mistake_in(take dealers: List<Dealer>) -> Text {
+  month_of(factory(1), dealers).validate() catch mistake { return "{mistake}" }
+  "none"
+}
+
+fn read_factory(fields: Str) -> Factory {
+  Month.from_json(`{"period_days":30,"dealers":[],"factory":{` + fields + "}}").factory
+}
+
+test "JSON that could lose a limit is refused" {
+  expect read_factory(`"production":2,"versions":{},"limits":{"red":1}`).limits.get("red") == 1
+  expect read_factory(`"production":2,"versions":{},"limit":{"red":1}`) fails json.Error { .. }
+  expect read_factory(`"production":2,"versions":{},"limits":{"red":-1}`) fails json.Error { .. }
+  expect read_factory(`"production":2,"versions":{},"limits":{"a":1,"a":9}`) fails json.Error { .. }
+}
+
+test "a misspelled option doesn't escape its limit" {
+  var misspelled = factory(1)
+  misspelled.versions["Eco"] = ["hybird"]
+  expect month_of(misspelled, []).validate() fails :unknown_option("Eco", "hybird")
+}
+
+test "names have to be known, and used once" {
+  expect mistake_in([dealer_named("A"), dealer_named("A")]) == "two dealers are named A"
+  expect mistake_in([dealer_named("A", choices: [wants(1, "Van")])])
+    == `A wants "Van", which isn't a version`
+  expect mistake_in([dealer_named("A", orders: [ordered("7", "Van")])])
+    == `A wants "Van", which isn't a version`
+
+  order = ordered("7", "Eco")
+  expect mistake_in([dealer_named("A", orders: [order]), dealer_named("B", orders: [order])])
+    == "two orders have the id 7"
+}
+
+test "sales have to fit the period" {
+  expect mistake_in([dealer_named("A", sold: 0, days_out_of_stock: 30)]) == "none"
+  expect mistake_in([dealer_named("A", sold: 1, days_out_of_stock: 30)])
+    == "A sold cars, but was out of stock on every day"
+  expect mistake_in([dealer_named("A", days_out_of_stock: 31)])
+    == "A was out of stock for longer than the period"
+  expect mistake_in([dealer_named("A", sold: u32.max_value()), dealer_named("B", sold: 1)])
+    == "the dealers' sales add up to more than 4294967295"
+}
+
+test "a dealer that never had a car gets the average rate" {
+  standings = month_of(factory(1), [
+    dealer_named("A", sold: 9),
+    dealer_named("B", sold: 6, days_out_of_stock: 20),
+    dealer_named("C", sold: 0, days_out_of_stock: 30),
+  ]).standings()
+  expect standings[2].rate == Rate { sold: 15, days: 40 }
+}
