@@ -1,0 +1,79 @@
+// The cars that the factory is asked to build. Only this module can change the list, so its claims
+// about production and options hold whoever decides the awards.
+import ./month { Factory }
+import ./supply { Standing }
+
+pub type Purpose = customer | showroom
+
+// One of a dealer's orders or showroom choices, by its position in the month's lists.
+pub data Request { dealer: Size, purpose: Purpose, position: Size }
+
+// Who gets a car, in what version, and why.
+pub data Award {
+  request: Request,
+  version: Text,
+  standing: Standing,          // the dealer's, just before this award
+  shortages: List<Text> = [],  // used-up options that ruled out what the dealer listed higher
+}
+
+// A place in the month's production.
+pub data Car { award: Award? }
+
+pub type BuildList {
+  pub readonly factory: Factory,
+  pub readonly cars: List<Car> = [],
+  options_left: Map<Text, u32>,
+  awarded: Map<Request, Size> = Map(),
+}
+  claim @cars.size <= @factory.production
+  claim every option, limit in @factory.limits {
+    @cars.count(car => has_option(@factory, car, option)) <= limit
+  }
+  // The running totals agree with the cars.
+  claim every option, limit in @factory.limits {
+    @options_left.get(option) is some(left)
+      and left + @cars.count(car => has_option(@factory, car, option)) == limit
+  }
+  claim every request: Request {
+    (@awarded.get(request) else 0) == @cars.count(car => fills(car, request))
+  }
+
+pub spec fn fills(car: Car, request: Request) -> Bool {
+  car.award is some(award) and award.request == request
+}
+
+pub spec fn needs_option(factory: Factory, version: Str, option: Str) -> Bool {
+  factory.versions.get(version) is some(options) and options.has(option)
+}
+
+pub spec fn has_option(factory: Factory, car: Car, option: Str) -> Bool {
+  car.award is some(award) and needs_option(factory, award.version, option)
+}
+
+pub fn BuildList.new(take factory: Factory) -> BuildList {
+  BuildList { options_left: factory.limits, factory }
+}
+
+pub fn BuildList.awarded_for(self, request: Request) -> Size { @awarded.get(request) else 0 }
+
+// How many more cars may have this option.
+pub fn BuildList.left_of(self, option: Str) -> u32 { @options_left[option] }
+
+// One of this version's options that has run out, or none if the version can be built.
+pub fn BuildList.shortage(self, version: Str) -> read Text? {
+  @factory.versions[version].first_where(option => @options_left[option] == 0)
+}
+
+pub fn BuildList.has_free_car(self) -> Bool { @cars.size < @factory.production }
+
+pub fn BuildList.assign(edit self, take award: Award) {
+  require @has_free_car(), @shortage(award.version) is none
+
+  options = @factory.versions[award.version]
+  for option, edit left in @options_left {
+    if options.has(option) { left -= 1 }
+  }
+
+  @awarded.get_or_insert(award.request, 0) += 1
+  @cars.push(Car { award })
+}

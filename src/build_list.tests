@@ -1,0 +1,30 @@
+import ./samples { factory }
+import ./supply { Rate }
+
+fn award_of(version: Str, dealer: Size = 0) -> Award {
+  Award {
+    request: Request { dealer, purpose: :showroom, position: 0 },
+    version,
+    standing: Standing { dealer, cars: 0, rate: Rate { sold: 1, days: 1 } },
+  }
+}
+
+test "an award uses up a car, and one of each of its options" {
+  var list = BuildList(factory(2, hybrid: 2, red: 1))
+  list.assign(award_of("Top"))
+  expect list.left_of("hybrid") == 1 and list.left_of("red") == 0
+  expect list.shortage("Top") == "red"
+  expect list.shortage("Eco") is none
+
+  list.assign(award_of("Base"))
+  expect list.awarded_for(award_of("Base").request) == 2
+  expect not list.has_free_car()
+}
+
+test "an option that a version lists twice is used once" {
+  var plant = factory(1, red: 1)
+  plant.versions["Sport"] = ["red", "red"]
+  var list = BuildList(plant)
+  list.assign(award_of("Sport"))
+  expect list.left_of("red") == 0
+}
