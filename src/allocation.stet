@@ -1,0 +1,79 @@
+// Shares a month's cars among the dealers, one car at a time. Start with `allocate`.
+import ./build_list { Award, BuildList, Purpose, Request }
+import ./month { Dealer, Month }
+import ./supply { Standing, comes_before }
+
+pub type Allocation {
+  pub readonly dealers: List<Dealer>,
+  pub readonly standings: List<Standing>,  // one for each dealer, counting its awards
+  pub readonly list: BuildList,
+}
+
+// Fills the verified orders, and then shares what's left among the showrooms. It fails with a
+// `month.Mistake` if the month isn't valid.
+pub fn allocate(plan: Month) -> Allocation {
+  plan.validate()
+  var allocation = Allocation {
+    dealers: plan.dealers,
+    standings: plan.standings(),
+    list: BuildList(plan.factory),
+  }
+
+  allocation.share(:customer)
+  allocation.share(:showroom)
+  allocation
+}
+
+// Awards cars for one purpose, until no dealer can take another.
+fn Allocation.share(edit self, purpose: Purpose) {
+  var line = Heap.of(@standings, comes_before)
+  while @list.has_free_car() and line.pop(comes_before) is some(neediest) {
+    // Awards only use things up, so a dealer that can't take a car now needn't be asked again.
+    award = @best_offer(neediest.dealer, purpose) else continue
+    @list.assign(award)
+    @standings[neediest.dealer].cars += 1
+    line.push(@standings[neediest.dealer], comes_before)
+  }
+}
+
+// The first of a dealer's orders or choices that it still wants and that can be built.
+fn Allocation.best_offer(self, dealer: Size, purpose: Purpose) -> Award? {
+  var shortages = List<Text>()
+  for position in 0..@request_count(dealer, purpose) {
+    request = Request { dealer, purpose, position }
+    if not @is_open(request) { continue }
+    version = @version_of(request)
+    option = @list.shortage(version)
+      else return Award { request, version, standing: @standings[dealer], shortages }
+    shortages.push_unique(option)
+  }
+
+  none
+}
+
+fn Allocation.request_count(self, dealer: Size, purpose: Purpose) -> Size {
+  match purpose {
+    :customer => @dealers[dealer].orders.size
+    :showroom => @dealers[dealer].choices.size
+  }
+}
+
+fn Allocation.version_of(self, request: Request) -> Str {
+  match request.purpose {
+    :customer => @dealers[request.dealer].orders[request.position].version
+    :showroom => @dealers[request.dealer].choices[request.position].version
+  }
+}
+
+// The most cars that a request may be awarded.
+fn Allocation.quantity_of(self, request: Request) -> u32 {
+  match request.purpose {
+    :customer => if @dealers[request.dealer].orders[request.position].verified { 1 } else { 0 }
+    :showroom => @dealers[request.dealer].choices[request.position].quantity
+  }
+}
+
+// Whether a request would take another car.
+fn Allocation.is_open(self, request: Request) -> Bool {
+  @list.awarded_for(request) < @quantity_of(request)
+}

@@ -1,0 +1,70 @@
+import ./samples { dealer_named, factory, month_of, ordered, wants }
+
+// Each car's dealer and version, as in "A Eco, B Base".
+fn Allocation.summary(self) -> Text {
+  @list.cars
+    .map(car => {
+      award = car.award else return Text("nobody")
+      "{@dealers[award.request.dealer].name} {award.version}"
+    })
+    .join(", ")
+}
+
+test "each car goes to the dealer with the fewest days of supply at that moment" {
+  allocation = allocate(month_of(factory(5), [
+    dealer_named("Slow", sold: 10, in_stock: 1, choices: [wants(9, "Base")]),
+    dealer_named("Fast", sold: 30, in_transit: 1, choices: [wants(9, "Base")]),
+  ]))
+  expect allocation.summary() == "Fast Base, Fast Base, Fast Base, Slow Base, Fast Base"
+}
+
+test "a dealer that sold out isn't taken for a slow seller" {
+  allocation = allocate(month_of(factory(1), [
+    dealer_named("Stocked", sold: 12, in_stock: 2, choices: [wants(1, "Base")]),
+    dealer_named("Starved", sold: 6, days_out_of_stock: 20, in_transit: 2, choices: [
+      wants(1, "Base"),
+    ]),
+  ]))
+  expect allocation.summary() == "Starved Base"
+}
+
+test "a dealer moves down its choices as they're filled or run short" {
+  choices = [wants(2, "Top"), wants(1, "Eco"), wants(1, "Base")]
+  allocation = allocate(month_of(factory(9, red: 1), [dealer_named("A", choices: choices)]))
+  expect allocation.summary() == "A Top, A Eco, A Base"
+  expect allocation.list.cars[1].award is some(award) and award.shortages == ["red"]
+}
+
+test "a dealer whose choices can't be built doesn't hold up the rest" {
+  allocation = allocate(month_of(factory(1, red: 0), [
+    dealer_named("A", choices: [wants(1, "Sport")]),
+    dealer_named("B", in_stock: 50, choices: [wants(1, "Eco")]),
+  ]))
+  expect allocation.summary() == "B Eco"
+}
+
+test "a verified order at a full lot gets the last car, or option, before an empty showroom" {
+  allocation = allocate(month_of(each(factory(1), factory(9, hybrid: 1)), [
+    dealer_named("Empty", choices: [wants(5, "Eco")]),
+    dealer_named("Full", in_stock: 500, orders: [ordered("1", "Top")]),
+  ]))
+  expect allocation.summary() == "Full Top"
+}
+
+test "an order that isn't verified gets no car" {
+  orders = [ordered("1", "Top", verified: false), ordered("2", "Eco")]
+  expect allocate(month_of(factory(9), [dealer_named("A", orders: orders)])).summary() == "A Eco"
+}
+
+test "at a launch, the dealers take turns" {
+  dealers = ["A", "B"].map(name => dealer_named(name, sold: 0, days_out_of_stock: 30, choices: [
+    wants(9, "Eco"),
+  ]))
+  expect allocate(month_of(factory(4), dealers)).summary() == "A Eco, B Eco, A Eco, B Eco"
+}
+
+test "no production or no dealers make an empty list" {
+  expect allocate(month_of(factory(9), [])).summary() == ""
+  waiting = dealer_named("A", orders: [ordered("1", "Eco")])
+  expect allocate(month_of(factory(0), [waiting])).summary() == ""
+}
