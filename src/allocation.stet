@@ -7,6 +7,14 @@ pub type Allocation {
   pub readonly dealers: List<Dealer>,
   pub readonly standings: List<Standing>,  // one for each dealer, counting its awards
   pub readonly list: BuildList,
+  withdrawn: Set<Request> = Set(),  // choices of a version that their dealer has declined
+}
+
+// Why a car can't be declined.
+pub table Refusal | message: Str {
+  no_such_car     | "it isn't on the build list"
+  not_theirs      | "it isn't awarded to that dealer"
+  customers_car   | "it fills a customer's order"
 }
 
 // Fills the verified orders, and then shares what's left among the showrooms. It fails with a
@@ -24,13 +32,36 @@ pub fn allocate(plan: Month) -> Allocation {
   allocation
 }
 
+// Takes back a showroom car, by its number from 1, and offers it to the other dealers. Its dealer
+// is offered no more of that version this month.
+pub fn Allocation.decline(edit self, car_number: Int, dealer_name: Str) {
+  if not 1 <= car_number <= @list.cars.size { fail Refusal.no_such_car }
+  award = @list.cars[car_number - 1].award else fail Refusal.not_theirs
+  dealer = award.request.dealer
+  if @dealers[dealer].name != dealer_name { fail Refusal.not_theirs }
+  if award.request.purpose is :customer { fail Refusal.customers_car }
+
+  for position, choice in @dealers[dealer].choices {
+    if choice.version == award.version {
+      @withdrawn.add(Request { dealer, purpose: :showroom, position })
+    }
+  }
+
+  @list.take_back(car_number - 1)
+  @standings[dealer].cars -= 1
+
+  // An order that's still waiting didn't fit before any showroom had a car, so it won't fit now.
+  @share(:showroom)
+}
+
 // Awards cars for one purpose, until no dealer can take another.
 fn Allocation.share(edit self, purpose: Purpose) {
   var line = Heap.of(@standings, comes_before)
   while @list.has_free_car() and line.pop(comes_before) is some(neediest) {
     // Awards only use things up, so a dealer that can't take a car now needn't be asked again.
     award = @best_offer(neediest.dealer, purpose) else continue
-    @list.assign(award)
+    car = @list.free_car_for(neediest.dealer) else continue
+    @list.assign(car, award)
     @standings[neediest.dealer].cars += 1
     line.push(@standings[neediest.dealer], comes_before)
   }
@@ -75,5 +106,5 @@ fn Allocation.quantity_of(self, request: Request) -> u32 {
 
 // Whether a request would take another car.
 fn Allocation.is_open(self, request: Request) -> Bool {
-  @list.awarded_for(request) < @quantity_of(request)
+  @list.awarded_for(request) < @quantity_of(request) and not @withdrawn.has(request)
 }

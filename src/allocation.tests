@@ -68,3 +68,47 @@ test "no production or no dealers make an empty list" {
   waiting = dealer_named("A", orders: [ordered("1", "Eco")])
   expect allocate(month_of(factory(0), [waiting])).summary() == ""
 }
+
+fn three_dealers() -> Allocation {
+  allocate(month_of(factory(2, red: 1), [
+    dealer_named("A", orders: [ordered("1", "Eco")], choices: [wants(9, "Top"), wants(9, "Base")]),
+    dealer_named("B", in_stock: 9, choices: [wants(1, "Base")]),
+    dealer_named("C", in_stock: 5, choices: [wants(1, "Sport")]),
+  ]))
+}
+
+test "a declined car goes down the line, and never back to a dealer that declined it" {
+  var allocation = three_dealers()
+  expect allocation.summary() == "A Eco, A Top"
+  allocation.decline(2, "A")
+  expect allocation.summary() == "A Eco, C Sport"
+  allocation.decline(2, "C")
+  expect allocation.summary() == "A Eco, B Base"
+  allocation.decline(2, "B")
+  expect allocation.summary() == "A Eco, nobody"
+  expect allocation.decline(2, "B") fails :not_theirs
+}
+
+test "a dealer can decline only its own showroom car" {
+  var allocation = three_dealers()
+  expect allocation.decline(each(Int.min_value(), 0, 3), "A") fails :no_such_car
+  expect allocation.decline(2, "B") fails :not_theirs
+  expect allocation.decline(1, "A") fails :customers_car
+  expect allocation.summary() == "A Eco, A Top"
+}
+
+test "a declined car's options can let more than one car be built" {
+  var allocation = allocate(month_of(factory(2, hybrid: 1, red: 1), [
+    dealer_named("A", choices: [wants(1, "Top")]),
+    dealer_named("B", in_stock: 5, choices: [wants(1, "Eco"), wants(1, "Sport")]),
+  ]))
+  allocation.decline(1, "A")
+  expect allocation.summary() == "B Eco, B Sport"
+}
+
+test "a declined version doesn't come back as another car, even if it was listed twice" {
+  choices = [wants(1, "Eco"), wants(1, "Eco")]
+  var allocation = allocate(month_of(factory(9, hybrid: 1), [dealer_named("A", choices: choices)]))
+  allocation.decline(1, "A")
+  expect allocation.summary() == "nobody"
+}

@@ -16,14 +16,22 @@ pub data Award {
   shortages: List<Text> = [],  // used-up options that ruled out what the dealer listed higher
 }
 
-// A place in the month's production.
-pub data Car { award: Award? }
+// A place in the month's production. It takes the version of whoever is awarded it.
+pub data Car {
+  award: Award?,               // none if it was declined, and nobody else has taken it
+  declined: List<Award> = [],  // earlier awards, oldest first
+}
+
+pub fn Car.was_declined_by(self, dealer: Size) -> Bool {
+  @declined.any(award => award.request.dealer == dealer)
+}
 
 pub type BuildList {
   pub readonly factory: Factory,
   pub readonly cars: List<Car> = [],
   options_left: Map<Text, u32>,
   awarded: Map<Request, Size> = Map(),
+  returned: List<Size> = [],  // the positions of the cars with no award, longest waiting first
 }
   claim @cars.size <= @factory.production
   claim every option, limit in @factory.limits {
@@ -64,10 +72,23 @@ pub fn BuildList.shortage(self, version: Str) -> read Text? {
   @factory.versions[version].first_where(option => @options_left[option] == 0)
 }
 
-pub fn BuildList.has_free_car(self) -> Bool { @cars.size < @factory.production }
+pub fn BuildList.has_free_car(self) -> Bool {
+  not @returned.is_empty() or @cars.size < @factory.production
+}
 
-pub fn BuildList.assign(edit self, take award: Award) {
-  require @has_free_car(), @shortage(award.version) is none
+// The position of the next car for this dealer: one that others declined, or else a new one.
+pub fn BuildList.free_car_for(self, dealer: Size) -> Size? {
+  for at in @returned {
+    if not @cars[at].was_declined_by(dealer) { return at }
+  }
+
+  if @cars.size < @factory.production { @cars.size } else { none }
+}
+
+// Awards the car that `free_car_for` named.
+pub fn BuildList.assign(edit self, at: Size, take award: Award) {
+  require at < @factory.production, at == @cars.size or @cars[at].award is none
+  require @shortage(award.version) is none
 
   options = @factory.versions[award.version]
   for option, edit left in @options_left {
@@ -75,5 +96,23 @@ pub fn BuildList.assign(edit self, take award: Award) {
   }
 
   @awarded.get_or_insert(award.request, 0) += 1
-  @cars.push(Car { award })
+  if at == @cars.size {
+    @cars.push(Car { award })
+  } else {
+    @cars[at].award = award
+    @returned.retain(other => other != at)
+  }
+}
+
+// Takes back an awarded car, and releases its options.
+pub fn BuildList.take_back(edit self, at: Size) {
+  award = @cars[at].award.take() else panic("only an awarded car is taken back")
+  options = @factory.versions[award.version]
+  for option, edit left in @options_left {
+    if options.has(option) { left += 1 }
+  }
+
+  @awarded[award.request] -= 1
+  @cars[at].declined.push(award)
+  @returned.push(at)
 }

@@ -11,12 +11,12 @@ fn award_of(version: Str, dealer: Size = 0) -> Award {
 
 test "an award uses up a car, and one of each of its options" {
   var list = BuildList(factory(2, hybrid: 2, red: 1))
-  list.assign(award_of("Top"))
+  list.assign(0, award_of("Top"))
   expect list.left_of("hybrid") == 1 and list.left_of("red") == 0
   expect list.shortage("Top") == "red"
   expect list.shortage("Eco") is none
 
-  list.assign(award_of("Base"))
+  list.assign(1, award_of("Base"))
   expect list.awarded_for(award_of("Base").request) == 2
   expect not list.has_free_car()
 }
@@ -25,6 +25,15 @@ test "an option that a version lists twice is used once" {
   var plant = factory(1, red: 1)
   plant.versions["Sport"] = ["red", "red"]
   var list = BuildList(plant)
-  list.assign(award_of("Sport"))
+  list.assign(0, award_of("Sport"))
   expect list.left_of("red") == 0
+}
+
+test "a car that's taken back releases its options, and is free for other dealers" {
+  var list = BuildList(factory(1, red: 1))
+  list.assign(0, award_of("Sport", dealer: 4))
+  list.take_back(0)
+  expect list.left_of("red") == 1
+  expect list.free_car_for(4) is none
+  expect list.free_car_for(5) == 0
 }
