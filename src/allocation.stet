@@ -7,6 +7,7 @@ pub type Allocation {
   pub readonly dealers: List<Dealer>,
   pub readonly standings: List<Standing>,  // one for each dealer, counting its awards
   pub readonly list: BuildList,
+  pub readonly used_up_by_orders: List<Text> = [],  // the options that no showroom could have
   withdrawn: Set<Request> = Set(),  // choices of a version that their dealer has declined
 }
 
@@ -28,6 +29,7 @@ pub fn allocate(plan: Month) -> Allocation {
   }
 
   allocation.share(:customer)
+  allocation.used_up_by_orders = allocation.list.used_up_options()
   allocation.share(:showroom)
   allocation
 }

@@ -67,6 +67,10 @@ pub fn BuildList.awarded_for(self, request: Request) -> Size { @awarded.get(requ
 // How many more cars may have this option.
 pub fn BuildList.left_of(self, option: Str) -> u32 { @options_left[option] }
 
+pub fn BuildList.used_up_options(self) -> List<Text> {
+  @options_left.keys().filter(option => @left_of(option) == 0)
+}
+
 // One of this version's options that has run out, or none if the version can be built.
 pub fn BuildList.shortage(self, version: Str) -> read Text? {
   @factory.versions[version].first_where(option => @options_left[option] == 0)

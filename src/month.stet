@@ -122,7 +122,12 @@ pub fn Month.standings(self) -> List<Standing> {
   average = @average_rate()
   List.filled_by(@dealers.size, at => {
     dealer = @dealers[at]
-    rate = supply.selling_rate(dealer.sold, @period_days, dealer.days_out_of_stock) else average
-    Standing { dealer: at, cars: Int(dealer.in_stock) + dealer.in_transit, rate }
+    own_rate = supply.selling_rate(dealer.sold, @period_days, dealer.days_out_of_stock)
+    Standing {
+      dealer: at,
+      cars: Int(dealer.in_stock) + dealer.in_transit,
+      rate: own_rate else average,
+      is_rate_average: own_rate is none,
+    }
   })
 }

@@ -41,6 +41,7 @@ pub data Standing {
   dealer: Size,  // its position in the month's list of dealers
   cars: Size,    // in stock, in transit and awarded so far
   rate: Rate,
+  is_rate_average: Bool = false,  // it had nothing to sell, so it has no rate of its own
 }
 
 // A number of days, as a fraction. A denominator of 0 means forever.

@@ -1,0 +1,149 @@
+// Puts an allocation into words: the build list, the reason for each award, and what's left over.
+import csv
+import unicode { Align }
+import ./allocation { Allocation }
+import ./build_list { Car, Purpose, Request }
+import ./month { Dealer, Order }
+import ./supply { Days, Standing }
+
+// Why a car went to its dealer in its version, and who declined it before that.
+pub fn explain(outcome: Allocation, car: Car) -> Text {
+  var reasons = List<Text>()
+  if car.award is some(award) {
+    reasons.push(explain_supply(award.standing))
+    if not award.shortages.is_empty() {
+      passed_over = match award.request.purpose {
+        :customer => "an earlier order"
+        :showroom => "a higher choice"
+      }
+
+      reasons.push("no {award.shortages.join(" or ")} left for {passed_over}")
+    }
+  }
+
+  for earlier in car.declined {
+    reasons.push("declined by {outcome.dealers[earlier.request.dealer].name} as {earlier.version}")
+  }
+
+  reasons.join("; ")
+}
+
+fn explain_supply(standing: Standing) -> Text {
+  days = format_days(standing.days_of_supply())
+  "lowest supply, {days} days ({standing.cars.with_noun("car")}, {describe_rate(standing)})"
+}
+
+fn describe_rate(standing: Standing) -> Text {
+  sales = "{Int(standing.rate.sold).with_commas()} sold in {standing.rate.days.with_noun("day")}"
+  if not standing.is_rate_average { return sales }
+  if standing.rate.sold == 0 { "no sales anywhere yet" } else { "the dealers' average of {sales}" }
+}
+
+fn format_days(days: Days) -> Text {
+  if days.denominator == 0 { return "unlimited" }
+  tenths = (days.numerator * 10 + days.denominator / 2) / days.denominator
+  "{tenths / 10}.{tenths % 10}"
+}
+
+fn describe_request(dealer: Dealer, request: Request) -> Text {
+  match request.purpose {
+    :customer => "order {dealer.orders[request.position].id}"
+    :showroom => "choice {request.position + 1}"
+  }
+}
+
+type Rows = List<List<Text>>  // The first row has the headings.
+
+fn car_rows(outcome: Allocation) -> Rows {
+  var rows: Rows = [["Car", "Dealer", "Version", "For", "Why"]]
+  for at, car in outcome.list.cars {
+    award = car.award else continue
+    dealer = outcome.dealers[award.request.dealer]
+    request = describe_request(dealer, award.request)
+    rows.push(["{at + 1}", dealer.name, award.version, request, explain(outcome, car)])
+  }
+
+  rows
+}
+
+fn untaken_car_rows(outcome: Allocation) -> Rows {
+  var rows: Rows = [["Car", "Why"]]
+  for at, car in outcome.list.cars {
+    if car.award is none { rows.push(["{at + 1}", explain(outcome, car)]) }
+  }
+
+  rows
+}
+
+fn waiting_order_rows(outcome: Allocation) -> Rows {
+  var rows: Rows = [["Order", "Dealer", "Version", "Why"]]
+  for at, dealer in outcome.dealers {
+    for position, order in dealer.orders {
+      request = Request { dealer: at, purpose: :customer, position }
+      if outcome.list.awarded_for(request) > 0 { continue }
+      rows.push([order.id, dealer.name, order.version, explain_wait(outcome, order)])
+    }
+  }
+
+  rows
+}
+
+fn explain_wait(outcome: Allocation, order: Order) -> Text {
+  if not order.verified { return "not verified" }
+  options = outcome.list.factory.versions[order.version]
+  option = options.first_where(one => outcome.used_up_by_orders.has(one))
+    else return "other orders took all the production"
+  "no {option} left after other orders"
+}
+
+fn dealer_rows(outcome: Allocation) -> Rows {
+  var awards = Map<(Size, Purpose), Int>()
+  for car in outcome.list.cars {
+    if car.award is some(award) {
+      awards.increment((award.request.dealer, award.request.purpose))
+    }
+  }
+
+  var rows: Rows = [["Dealer", "For orders", "For showroom", "Days of supply now"]]
+  for at, dealer in outcome.dealers {
+    for_orders = awards.get((at, :customer)) else 0
+    for_showroom = awards.get((at, :showroom)) else 0
+    days = format_days(outcome.standings[at].days_of_supply())
+    rows.push([dealer.name, "{for_orders}", "{for_showroom}", days])
+  }
+
+  rows
+}
+
+fn option_rows(outcome: Allocation) -> Rows {
+  var rows: Rows = [["Option", "Used", "Limit"]]
+  for option, limit in outcome.list.factory.limits {
+    rows.push([option, "{limit - outcome.list.left_of(option)}", "{limit}"])
+  }
+
+  rows
+}
+
+// A table with nothing below its headings is left out.
+fn section(title: Str, rows: Rows, alignments: [Align] = []) -> Text {
+  if rows.size == 1 { "" } else { "\n{title}\n{unicode.format_table(rows, alignments)}" }
+}
+
+// The whole outcome, for people to read.
+pub fn to_text(outcome: Allocation) -> Text {
+  awarded = outcome.list.cars.count(car => car.award is not none)
+  production = Int(outcome.list.factory.production)
+  "Awarded {awarded.with_commas()} of {production.with_noun("car")}.\n"
+    + section("Build list", car_rows(outcome), [:right])
+    + section("Declined, and no other dealer can take them", untaken_car_rows(outcome), [:right])
+    + section("Orders still waiting", waiting_order_rows(outcome))
+    + section("Dealers", dealer_rows(outcome), [:left, :right, :right, :right])
+    + section("Scarce options", option_rows(outcome), [:left, :right, :right])
+}
+
+// Just the cars to build, for another program to read.
+pub fn to_csv(outcome: Allocation) -> Text {
+  var writer = csv.Writer.for_programs(',', line_ending: :lf)
+  for row in car_rows(outcome) { writer.write_row(row) }
+  writer.take_text()
+}
