@@ -1,0 +1,2 @@
+car,dealer
+4,Ashby
