@@ -37,6 +37,12 @@ pub type BuildList {
   claim every option, limit in @factory.limits {
     @cars.count(car => has_option(@factory, car, option)) <= limit
   }
+  // No car is awarded to a dealer that has declined it.
+  claim every car in @cars {
+    if car.award is some(award) {
+      every earlier in car.declined { earlier.request.dealer != award.request.dealer }
+    }
+  }
   // The running totals agree with the cars.
   claim every option, limit in @factory.limits {
     @options_left.get(option) is some(left)
@@ -45,6 +51,26 @@ pub type BuildList {
   claim every request: Request {
     (@awarded.get(request) else 0) == @cars.count(car => fills(car, request))
   }
+  claim every option, _ in @options_left { @factory.limits.has(option) }
+  claim every at in @returned { at < @cars.size and @cars[at].award is none }
+  claim every at, car in @cars { car.award is not none or @returned.has(at) }
+
+// Whether the limits allow one more car of this version.
+pub spec fn BuildList.can_build(self, version: Str) -> Bool {
+  every option, limit in @factory.limits {
+    not needs_option(@factory, version, option)
+      or @cars.count(car => has_option(@factory, car, option)) < limit
+  }
+}
+
+// Whether there's a free car that this dealer hasn't declined.
+pub spec fn BuildList.has_car_for(self, dealer: Int) -> Bool {
+  @cars.size < @factory.production or any car in @cars { is_free_for(car, dealer) }
+}
+
+pub spec fn is_free_for(car: Car, dealer: Int) -> Bool {
+  car.award is none and every earlier in car.declined { earlier.request.dealer != dealer }
+}
 
 pub spec fn fills(car: Car, request: Request) -> Bool {
   car.award is some(award) and award.request == request
@@ -62,7 +88,11 @@ pub fn BuildList.new(take factory: Factory) -> BuildList {
   BuildList { options_left: factory.limits, factory }
 }
 
-pub fn BuildList.awarded_for(self, request: Request) -> Size { @awarded.get(request) else 0 }
+pub fn BuildList.awarded_for(self, request: Request) -> Size {
+  claim result == @cars.count(car => fills(car, request))
+
+  @awarded.get(request) else 0
+}
 
 // How many more cars may have this option.
 pub fn BuildList.left_of(self, option: Str) -> u32 { @options_left[option] }
@@ -73,15 +103,24 @@ pub fn BuildList.used_up_options(self) -> List<Text> {
 
 // One of this version's options that has run out, or none if the version can be built.
 pub fn BuildList.shortage(self, version: Str) -> read Text? {
+  claim (result is none) == @can_build(version)
+
   @factory.versions[version].first_where(option => @options_left[option] == 0)
 }
 
 pub fn BuildList.has_free_car(self) -> Bool {
+  claim result or every dealer: Int { not @has_car_for(dealer) }
+
   not @returned.is_empty() or @cars.size < @factory.production
 }
 
 // The position of the next car for this dealer: one that others declined, or else a new one.
 pub fn BuildList.free_car_for(self, dealer: Size) -> Size? {
+  claim (result is not none) == @has_car_for(dealer)
+  claim if result is some(at) {
+    at == @cars.size or (at < @cars.size and is_free_for(@cars[at], dealer))
+  }
+
   for at in @returned {
     if not @cars[at].was_declined_by(dealer) { return at }
   }
@@ -93,6 +132,17 @@ pub fn BuildList.free_car_for(self, dealer: Size) -> Size? {
 pub fn BuildList.assign(edit self, at: Size, take award: Award) {
   require at < @factory.production, at == @cars.size or @cars[at].award is none
   require @shortage(award.version) is none
+  proved require at == @cars.size
+    or (at < @cars.size and is_free_for(@cars[at], award.request.dealer))
+
+  // An award never makes room for another.
+  claim every version: Text {
+    if @can_build(version) { (old self).can_build(version) }
+  }
+
+  claim every dealer: Int {
+    if @has_car_for(dealer) { (old self).has_car_for(dealer) }
+  }
 
   options = @factory.versions[award.version]
   for option, edit left in @options_left {
