@@ -1,6 +1,8 @@
 // Shares a month's cars among the dealers, one car at a time. Start with `allocate`.
-import ./build_list { Award, BuildList, Purpose, Request }
-import ./month { Dealer, Month }
+import ./build_list {
+  Award, BuildList, Car, Purpose, Request, fills, has_option, is_free_for, needs_option,
+}
+import ./month { Dealer, Factory, Month }
 import ./supply { Standing, comes_before }
 
 pub type Allocation {
@@ -9,6 +11,47 @@ pub type Allocation {
   pub readonly list: BuildList,
   pub readonly used_up_by_orders: List<Text> = [],  // the options that no showroom could have
   withdrawn: Set<Request> = Set(),  // choices of a version that their dealer has declined
+}
+  // Nobody gets more cars than it asked for, or a version that it didn't ask for.
+  claim every request: Request {
+    @list.cars.count(car => fills(car, request)) <= asked_quantity(@dealers, request)
+  }
+  claim every car in @list.cars {
+    if car.award is some(award) { asks_for(@dealers, award.request, award.version) }
+  }
+  // A dealer's supply counts exactly its stock, its cars in transit and its awards.
+  claim @standings.size == @dealers.size and every at, dealer in @dealers {
+    @standings[at].dealer == at
+      and @standings[at].cars
+        == dealer.in_stock + dealer.in_transit + @list.cars.count(car => goes_to(car, at))
+  }
+
+spec fn goes_to(car: Car, dealer: Int) -> Bool {
+  car.award is some(award) and award.request.dealer == dealer
+}
+
+spec fn asked_quantity(dealers: [Dealer], request: Request) -> Int {
+  dealer = dealers.get(request.dealer) else return 0
+  match request.purpose {
+    :customer => if dealer.orders.get(request.position) is some(order) and order.verified {
+      1
+    } else {
+      0
+    }
+    :showroom => if dealer.choices.get(request.position) is some(choice) {
+      choice.quantity
+    } else {
+      0
+    }
+  }
+}
+
+spec fn asks_for(dealers: [Dealer], request: Request, version: Str) -> Bool {
+  dealer = dealers.get(request.dealer) else return false
+  match request.purpose {
+    :customer => dealer.orders.get(request.position) is some(order) and order.version == version
+    :showroom => dealer.choices.get(request.position) is some(choice) and choice.version == version
+  }
 }
 
 // Why a car can't be declined.
@@ -21,6 +64,10 @@ pub table Refusal | message: Str {
 // Fills the verified orders, and then shares what's left among the showrooms. It fails with a
 // `month.Mistake` if the month isn't valid.
 pub fn allocate(plan: Month) -> Allocation {
+  claim if succeeds {
+    identical(result.list.factory, plan.factory) and result.dealers == plan.dealers
+  }
+
   plan.validate()
   var allocation = Allocation {
     dealers: plan.dealers,
@@ -37,6 +84,14 @@ pub fn allocate(plan: Month) -> Allocation {
 // Takes back a showroom car, by its number from 1, and offers it to the other dealers. Its dealer
 // is offered no more of that version this month.
 pub fn Allocation.decline(edit self, car_number: Int, dealer_name: Str) {
+  claim if fails { identical(self, old self) }
+  claim identical(@list.factory, old @list.factory) and @dealers == old @dealers
+
+  // Every other award stands.
+  claim @list.cars.size >= old @list.cars.size and every at, car in old @list.cars {
+    at == car_number - 1 or car.award is none or @list.cars[at] == car
+  }
+
   if not 1 <= car_number <= @list.cars.size { fail Refusal.no_such_car }
   award = @list.cars[car_number - 1].award else fail Refusal.not_theirs
   dealer = award.request.dealer
@@ -58,19 +113,41 @@ pub fn Allocation.decline(edit self, car_number: Int, dealer_name: Str) {
 
 // Awards cars for one purpose, until no dealer can take another.
 fn Allocation.share(edit self, purpose: Purpose) {
+  claim identical(@list.factory, old @list.factory) and @dealers == old @dealers
+  claim @list.cars.size >= old @list.cars.size
+    and every at, car in old @list.cars { car.award is none or @list.cars[at] == car }
+
   var line = Heap.of(@standings, comes_before)
   while @list.has_free_car() and line.pop(comes_before) is some(neediest) {
     // Awards only use things up, so a dealer that can't take a car now needn't be asked again.
     award = @best_offer(neediest.dealer, purpose) else continue
     car = @list.free_car_for(neediest.dealer) else continue
-    @list.assign(car, award)
-    @standings[neediest.dealer].cars += 1
+    @give(car, award)
     line.push(@standings[neediest.dealer], comes_before)
   }
 }
 
+fn Allocation.give(edit self, at: Size, award: Award) {
+  proved require at == @list.cars.size
+    or (at < @list.cars.size and is_free_for(@list.cars[at], award.request.dealer))
+  proved require asks_for(@dealers, award.request, award.version)
+  proved require @list.cars.count(car => fills(car, award.request))
+    < asked_quantity(@dealers, award.request)
+
+  @list.assign(at, award)
+  @standings[award.request.dealer].cars += 1
+}
+
 // The first of a dealer's orders or choices that it still wants and that can be built.
 fn Allocation.best_offer(self, dealer: Size, purpose: Purpose) -> Award? {
+  claim if result is some(award) {
+    award.request.dealer == dealer
+      and award.request.purpose == purpose
+      and asks_for(@dealers, award.request, award.version)
+      and @list.cars.count(car => fills(car, award.request))
+        < asked_quantity(@dealers, award.request)
+  }
+
   var shortages = List<Text>()
   for position in 0..@request_count(dealer, purpose) {
     request = Request { dealer, purpose, position }

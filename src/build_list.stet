@@ -135,6 +135,10 @@ pub fn BuildList.assign(edit self, at: Size, take award: Award) {
   proved require at == @cars.size
     or (at < @cars.size and is_free_for(@cars[at], award.request.dealer))
 
+  claim identical(@factory, old @factory)
+  claim @cars.size == max(old @cars.size, at + 1) and @cars[at].award == old award
+  claim every other, car in old @cars { other == at or @cars[other] == car }
+
   // An award never makes room for another.
   claim every version: Text {
     if @can_build(version) { (old self).can_build(version) }
@@ -160,6 +164,10 @@ pub fn BuildList.assign(edit self, at: Size, take award: Award) {
 
 // Takes back an awarded car, and releases its options.
 pub fn BuildList.take_back(edit self, at: Size) {
+  claim identical(@factory, old @factory)
+  claim @cars.size == old @cars.size and @cars[at].award is none
+  claim every other, car in old @cars { other == at or @cars[other] == car }
+
   award = @cars[at].award.take() else panic("only an awarded car is taken back")
   options = @factory.versions[award.version]
   for option, edit left in @options_left {
