@@ -2,6 +2,7 @@
 import ./build_list {
   Award, BuildList, Car, Purpose, Request, fills, has_option, is_free_for, needs_option,
 }
+import ./line { Line }
 import ./month { Dealer, Factory, Month }
 import ./supply { Standing, comes_before }
 
@@ -17,7 +18,7 @@ pub type Allocation {
     @list.cars.count(car => fills(car, request)) <= asked_quantity(@dealers, request)
   }
   claim every car in @list.cars {
-    if car.award is some(award) { asks_for(@dealers, award.request, award.version) }
+    if car.award is some(award) { asked_version(@dealers, award.request) == award.version }
   }
   // A dealer's supply counts exactly its stock, its cars in transit and its awards.
   claim @standings.size == @dealers.size and every at, dealer in @dealers {
@@ -46,12 +47,25 @@ spec fn asked_quantity(dealers: [Dealer], request: Request) -> Int {
   }
 }
 
-spec fn asks_for(dealers: [Dealer], request: Request, version: Str) -> Bool {
-  dealer = dealers.get(request.dealer) else return false
+spec fn asked_version(dealers: [Dealer], request: Request) -> Text? {
+  dealer = try dealers.get(request.dealer)
   match request.purpose {
-    :customer => dealer.orders.get(request.position) is some(order) and order.version == version
-    :showroom => dealer.choices.get(request.position) is some(choice) and choice.version == version
+    :customer => (try dealer.orders.get(request.position)).version
+    :showroom => (try dealer.choices.get(request.position)).version
   }
+}
+
+// Whether a request wants another car, of a version that the limits allow.
+spec fn Allocation.can_fill(self, request: Request) -> Bool {
+  @list.cars.count(car => fills(car, request)) < asked_quantity(@dealers, request)
+    and not @withdrawn.has(request)
+    and asked_version(@dealers, request) is some(version)
+    and @list.can_build(version)
+}
+
+// Whether a request could be awarded a car right now.
+spec fn Allocation.can_award(self, request: Request) -> Bool {
+  @can_fill(request) and @list.has_car_for(request.dealer)
 }
 
 // Why a car can't be declined.
@@ -116,23 +130,56 @@ fn Allocation.share(edit self, purpose: Purpose) {
   claim identical(@list.factory, old @list.factory) and @dealers == old @dealers
   claim @list.cars.size >= old @list.cars.size
     and every at, car in old @list.cars { car.award is none or @list.cars[at] == car }
+  claim every request: Request { request.purpose != purpose or not @can_award(request) }
 
-  var line = Heap.of(@standings, comes_before)
-  while @list.has_free_car() and line.pop(comes_before) is some(neediest) {
+  var queue = Line(@standings)
+  while @list.has_free_car() {
+    invariant @list.cars.size >= old @list.cars.size
+      and every at, car in old @list.cars { car.award is none or @list.cars[at] == car }
+
+    // The line holds the present standing of every dealer that can take a car.
+    invariant every standing in queue.waiting() { @standings.get(standing.dealer) == standing }
+    invariant every request: Request {
+      if request.purpose == purpose and @can_award(request) {
+        queue.waiting().has(@standings[request.dealer])
+      }
+    }
+
+    neediest = queue.take_neediest() else return
+
     // Awards only use things up, so a dealer that can't take a car now needn't be asked again.
     award = @best_offer(neediest.dealer, purpose) else continue
     car = @list.free_car_for(neediest.dealer) else continue
     @give(car, award)
-    line.push(@standings[neediest.dealer], comes_before)
+    queue.rejoin(@standings[neediest.dealer])
   }
 }
 
 fn Allocation.give(edit self, at: Size, award: Award) {
   proved require at == @list.cars.size
     or (at < @list.cars.size and is_free_for(@list.cars[at], award.request.dealer))
-  proved require asks_for(@dealers, award.request, award.version)
+  proved require asked_version(@dealers, award.request) == award.version
   proved require @list.cars.count(car => fills(car, award.request))
     < asked_quantity(@dealers, award.request)
+
+  // No needier dealer could have had a car, and this one couldn't have had a higher choice.
+  proved require every other: Request {
+    if other.purpose == award.request.purpose and @can_award(other) {
+      not supply.runs_out_sooner(@standings[other.dealer], @standings[award.request.dealer])
+        and (other.dealer != award.request.dealer or other.position >= award.request.position)
+    }
+  }
+
+  claim identical(@list.factory, old @list.factory) and @dealers == old @dealers
+  claim every dealer, standing in old @standings {
+    dealer == award.request.dealer or @standings[dealer] == standing
+  }
+
+  claim @list.cars.size >= old @list.cars.size
+    and every other, car in old @list.cars { car.award is none or @list.cars[other] == car }
+  claim every request: Request {
+    if @can_award(request) { (old self).can_award(request) }
+  }
 
   @list.assign(at, award)
   @standings[award.request.dealer].cars += 1
@@ -143,9 +190,15 @@ fn Allocation.best_offer(self, dealer: Size, purpose: Purpose) -> Award? {
   claim if result is some(award) {
     award.request.dealer == dealer
       and award.request.purpose == purpose
-      and asks_for(@dealers, award.request, award.version)
+      and asked_version(@dealers, award.request) == award.version
       and @list.cars.count(car => fills(car, award.request))
         < asked_quantity(@dealers, award.request)
+  }
+
+  claim every other: Request {
+    if other.dealer == dealer and other.purpose == purpose and @can_fill(other) {
+      result is some(award) and award.request.position <= other.position
+    }
   }
 
   var shortages = List<Text>()

@@ -39,10 +39,12 @@ pub proof fn empty_days_never_hurt(sold: u32, period: u16, fewer: u16, more: u16
 // Where a dealer stands in the line for the next car.
 pub data Standing {
   dealer: Size,  // its position in the month's list of dealers
-  cars: Size,    // in stock, in transit and awarded so far
+  cars: Cars,    // in stock, in transit and awarded so far
   rate: Rate,
   is_rate_average: Bool = false,  // it had nothing to sell, so it has no rate of its own
 }
+
+pub type Cars = Int where 0 <= it <= 3 * Int(u32.max_value())
 
 // A number of days, as a fraction. A denominator of 0 means forever.
 pub data Days { numerator: i128, denominator: u32 }
@@ -60,6 +62,7 @@ pub fn Days.is_less_than(self, other: Days) -> Bool {
 // The fewest days of supply come first. A tie goes to the faster seller, then to the dealer with
 // fewer cars, and then to the one that's listed first.
 pub fn comes_before(a: Standing, b: Standing) -> Bool {
+  claim never panics
   claim if runs_out_sooner(a, b) { result }
   claim if runs_out_sooner(b, a) { not result }
 

@@ -1,4 +1,4 @@
-fn standing(cars: Size, sold: u32, days: SellingDays, dealer: Size = 0) -> Standing {
+fn standing(cars: Cars, sold: u32, days: SellingDays, dealer: Size = 0) -> Standing {
   Standing { dealer, cars, rate: Rate { sold, days } }
 }
 
