@@ -20,6 +20,7 @@ pub type Allocation {
   claim every car in @list.cars {
     if car.award is some(award) { asked_version(@dealers, award.request) == award.version }
   }
+  claim every request in @withdrawn { request.purpose is :showroom }
   // A dealer's supply counts exactly its stock, its cars in transit and its awards.
   claim @standings.size == @dealers.size and every at, dealer in @dealers {
     @standings[at].dealer == at
@@ -68,6 +69,45 @@ spec fn Allocation.can_award(self, request: Request) -> Bool {
   @can_fill(request) and @list.has_car_for(request.dealer)
 }
 
+spec fn is_for_customer(car: Car) -> Bool {
+  car.award is some(award) and award.request.purpose is :customer
+}
+
+// Whether customers' cars alone use up the production, or one of this version's options.
+spec fn is_crowded_out_by_orders(list: BuildList, version: Str) -> Bool {
+  list.cars.count(car => is_for_customer(car)) >= list.factory.production
+    or any option, limit in list.factory.limits {
+      needs_option(list.factory, version, option) and used_by_orders(list, option) >= limit
+    }
+}
+
+spec fn used_by_orders(list: BuildList, option: Str) -> Int {
+  list.cars.count(car => is_for_customer(car) and has_option(list.factory, car, option))
+}
+
+spec fn Allocation.has_only_orders(self) -> Bool {
+  every car in @list.cars { is_for_customer(car) }
+}
+
+proof fn orders_were_served(allocation: Allocation) {
+  require allocation.has_only_orders()
+  require every request: Request {
+    request.purpose != :customer or not allocation.can_award(request)
+  }
+
+  claim allocation.puts_orders_first()
+}
+
+// A verified order waits only if it wouldn't fit even with every showroom car removed.
+pub spec fn Allocation.puts_orders_first(self) -> Bool {
+  every request: Request {
+    if request.purpose is :customer
+        and @list.cars.count(car => fills(car, request)) < asked_quantity(@dealers, request) {
+      asked_version(@dealers, request) is some(version) and is_crowded_out_by_orders(@list, version)
+    }
+  }
+}
+
 // Why a car can't be declined.
 pub table Refusal | message: Str {
   no_such_car     | "it isn't on the build list"
@@ -82,6 +122,8 @@ pub fn allocate(plan: Month) -> Allocation {
     identical(result.list.factory, plan.factory) and result.dealers == plan.dealers
   }
 
+  claim if succeeds { result.puts_orders_first() }
+
   plan.validate()
   var allocation = Allocation {
     dealers: plan.dealers,
@@ -90,6 +132,7 @@ pub fn allocate(plan: Month) -> Allocation {
   }
 
   allocation.share(:customer)
+  proof orders_were_served(allocation)
   allocation.used_up_by_orders = allocation.list.used_up_options()
   allocation.share(:showroom)
   allocation
@@ -99,6 +142,7 @@ pub fn allocate(plan: Month) -> Allocation {
 // is offered no more of that version this month.
 pub fn Allocation.decline(edit self, car_number: Int, dealer_name: Str) {
   claim if fails { identical(self, old self) }
+  claim if (old self).puts_orders_first() { @puts_orders_first() }
   claim identical(@list.factory, old @list.factory) and @dealers == old @dealers
 
   // Every other award stands.
@@ -131,11 +175,16 @@ fn Allocation.share(edit self, purpose: Purpose) {
   claim @list.cars.size >= old @list.cars.size
     and every at, car in old @list.cars { car.award is none or @list.cars[at] == car }
   claim every request: Request { request.purpose != purpose or not @can_award(request) }
+  claim if (old self).puts_orders_first() { @puts_orders_first() }
+  claim if purpose is :customer and (old self).has_only_orders() { @has_only_orders() }
 
   var queue = Line(@standings)
   while @list.has_free_car() {
     invariant @list.cars.size >= old @list.cars.size
       and every at, car in old @list.cars { car.award is none or @list.cars[at] == car }
+
+    invariant if (old self).puts_orders_first() { @puts_orders_first() }
+    invariant if purpose is :customer and (old self).has_only_orders() { @has_only_orders() }
 
     // The line holds the present standing of every dealer that can take a car.
     invariant every standing in queue.waiting() { @standings.get(standing.dealer) == standing }
@@ -179,6 +228,11 @@ fn Allocation.give(edit self, at: Size, award: Award) {
     and every other, car in old @list.cars { car.award is none or @list.cars[other] == car }
   claim every request: Request {
     if @can_award(request) { (old self).can_award(request) }
+  }
+
+  claim if (old self).puts_orders_first() { @puts_orders_first() }
+  claim if award.request.purpose is :customer and (old self).has_only_orders() {
+    @has_only_orders()
   }
 
   @list.assign(at, award)
