@@ -124,6 +124,21 @@ pub fn allocate(plan: Month) -> Allocation {
 
   claim if succeeds { result.puts_orders_first() }
 
+  // It stops only when no request can be awarded a car.
+  claim if succeeds {
+    result.withdrawn.is_empty() and every request: Request { not result.can_award(request) }
+  }
+
+  // Dealers are ranked by their sales on the days when they had something to sell.
+  claim if succeeds {
+    every at, dealer in plan.dealers {
+      if dealer.days_out_of_stock < plan.period_days {
+        result.standings[at].rate.sold == dealer.sold
+          and result.standings[at].rate.days == plan.period_days - dealer.days_out_of_stock
+      }
+    }
+  }
+
   plan.validate()
   var allocation = Allocation {
     dealers: plan.dealers,
@@ -144,6 +159,23 @@ pub fn Allocation.decline(edit self, car_number: Int, dealer_name: Str) {
   claim if fails { identical(self, old self) }
   claim if (old self).puts_orders_first() { @puts_orders_first() }
   claim identical(@list.factory, old @list.factory) and @dealers == old @dealers
+
+  claim every at, standing in old @standings { @standings[at].rate == standing.rate }
+  claim succeeds
+    == (1 <= car_number <= old @list.cars.size
+      and (old @list.cars)[car_number - 1].award is some(award)
+      and award.request.purpose is :showroom
+      and @dealers[award.request.dealer].name == dealer_name)
+
+  // The car remembers the decline, and is left over only if no showroom can take it.
+  claim if succeeds {
+    (old @list.cars)[car_number - 1].award is some(award)
+      and @list.cars[car_number - 1].declined == (old @list.cars)[car_number - 1].declined + [award]
+  }
+
+  claim if succeeds {
+    every request: Request { request.purpose != :showroom or not @can_award(request) }
+  }
 
   // Every other award stands.
   claim @list.cars.size >= old @list.cars.size and every at, car in old @list.cars {
@@ -177,6 +209,12 @@ fn Allocation.share(edit self, purpose: Purpose) {
   claim every request: Request { request.purpose != purpose or not @can_award(request) }
   claim if (old self).puts_orders_first() { @puts_orders_first() }
   claim if purpose is :customer and (old self).has_only_orders() { @has_only_orders() }
+  claim every request: Request {
+    if @can_award(request) { (old self).can_award(request) }
+  }
+
+  claim every at, standing in old @standings { @standings[at].rate == standing.rate }
+  claim every at, car in old @list.cars { @list.cars[at].declined == car.declined }
 
   var queue = Line(@standings)
   while @list.has_free_car() {
@@ -185,6 +223,13 @@ fn Allocation.share(edit self, purpose: Purpose) {
 
     invariant if (old self).puts_orders_first() { @puts_orders_first() }
     invariant if purpose is :customer and (old self).has_only_orders() { @has_only_orders() }
+
+    invariant every request: Request {
+      if @can_award(request) { (old self).can_award(request) }
+    }
+
+    invariant every at, standing in old @standings { @standings[at].rate == standing.rate }
+    invariant every at, car in old @list.cars { @list.cars[at].declined == car.declined }
 
     // The line holds the present standing of every dealer that can take a car.
     invariant every standing in queue.waiting() { @standings.get(standing.dealer) == standing }
@@ -234,6 +279,9 @@ fn Allocation.give(edit self, at: Size, award: Award) {
   claim if award.request.purpose is :customer and (old self).has_only_orders() {
     @has_only_orders()
   }
+
+  claim every dealer, standing in old @standings { @standings[dealer].rate == standing.rate }
+  claim every other, car in old @list.cars { @list.cars[other].declined == car.declined }
 
   @list.assign(at, award)
   @standings[award.request.dealer].cars += 1

@@ -139,6 +139,8 @@ pub fn BuildList.assign(edit self, at: Size, take award: Award) {
   claim @cars.size == max(old @cars.size, at + 1) and @cars[at].award == old award
   claim every other, car in old @cars { other == at or @cars[other] == car }
 
+  claim every other, car in old @cars { @cars[other].declined == car.declined }
+
   // An award never makes room for another.
   claim every version: Text {
     if @can_build(version) { (old self).can_build(version) }
@@ -166,6 +168,8 @@ pub fn BuildList.assign(edit self, at: Size, take award: Award) {
 pub fn BuildList.take_back(edit self, at: Size) {
   claim identical(@factory, old @factory)
   claim @cars.size == old @cars.size and @cars[at].award is none
+  claim (old @cars)[at].award is some(award)
+    and @cars[at].declined == (old @cars)[at].declined + [award]
   claim every other, car in old @cars { other == at or @cars[other] == car }
 
   award = @cars[at].award.take() else panic("only an awarded car is taken back")
