@@ -1,10 +1,12 @@
 // Shares a month's cars among the dealers, one car at a time. Start with `allocate`.
+part allocation_terms
+
 import ./build_list {
   Award, BuildList, Car, Purpose, Request, fills, has_option, is_free_for, needs_option,
 }
 import ./line { Line }
-import ./month { Dealer, Factory, Month }
-import ./supply { Standing, comes_before }
+import ./month { Dealer, Month }
+import ./supply { Standing }
 
 pub type Allocation {
   pub readonly dealers: List<Dealer>,
@@ -27,86 +29,6 @@ pub type Allocation {
       and @standings[at].cars
         == dealer.in_stock + dealer.in_transit + @list.cars.count(car => goes_to(car, at))
   }
-
-spec fn goes_to(car: Car, dealer: Int) -> Bool {
-  car.award is some(award) and award.request.dealer == dealer
-}
-
-spec fn asked_quantity(dealers: [Dealer], request: Request) -> Int {
-  dealer = dealers.get(request.dealer) else return 0
-  match request.purpose {
-    :customer => if dealer.orders.get(request.position) is some(order) and order.verified {
-      1
-    } else {
-      0
-    }
-    :showroom => if dealer.choices.get(request.position) is some(choice) {
-      choice.quantity
-    } else {
-      0
-    }
-  }
-}
-
-spec fn asked_version(dealers: [Dealer], request: Request) -> Text? {
-  dealer = try dealers.get(request.dealer)
-  match request.purpose {
-    :customer => (try dealer.orders.get(request.position)).version
-    :showroom => (try dealer.choices.get(request.position)).version
-  }
-}
-
-// Whether a request wants another car, of a version that the limits allow.
-spec fn Allocation.can_fill(self, request: Request) -> Bool {
-  @list.cars.count(car => fills(car, request)) < asked_quantity(@dealers, request)
-    and not @withdrawn.has(request)
-    and asked_version(@dealers, request) is some(version)
-    and @list.can_build(version)
-}
-
-// Whether a request could be awarded a car right now.
-spec fn Allocation.can_award(self, request: Request) -> Bool {
-  @can_fill(request) and @list.has_car_for(request.dealer)
-}
-
-spec fn is_for_customer(car: Car) -> Bool {
-  car.award is some(award) and award.request.purpose is :customer
-}
-
-// Whether customers' cars alone use up the production, or one of this version's options.
-spec fn is_crowded_out_by_orders(list: BuildList, version: Str) -> Bool {
-  list.cars.count(car => is_for_customer(car)) >= list.factory.production
-    or any option, limit in list.factory.limits {
-      needs_option(list.factory, version, option) and used_by_orders(list, option) >= limit
-    }
-}
-
-spec fn used_by_orders(list: BuildList, option: Str) -> Int {
-  list.cars.count(car => is_for_customer(car) and has_option(list.factory, car, option))
-}
-
-spec fn Allocation.has_only_orders(self) -> Bool {
-  every car in @list.cars { is_for_customer(car) }
-}
-
-proof fn orders_were_served(allocation: Allocation) {
-  require allocation.has_only_orders()
-  require every request: Request {
-    request.purpose != :customer or not allocation.can_award(request)
-  }
-
-  claim allocation.puts_orders_first()
-}
-
-// A verified order waits only if it wouldn't fit even with every showroom car removed.
-pub spec fn Allocation.puts_orders_first(self) -> Bool {
-  every request: Request {
-    if request.purpose is :customer
-        and @list.cars.count(car => fills(car, request)) < asked_quantity(@dealers, request) {
-      asked_version(@dealers, request) is some(version) and is_crowded_out_by_orders(@list, version)
-    }
-  }
-}
 
 // Why a car can't be declined.
 pub table Refusal | message: Str {
@@ -159,8 +81,9 @@ pub fn Allocation.decline(edit self, car_number: Int, dealer_name: Str) {
   claim if fails { identical(self, old self) }
   claim if (old self).puts_orders_first() { @puts_orders_first() }
   claim identical(@list.factory, old @list.factory) and @dealers == old @dealers
-
   claim every at, standing in old @standings { @standings[at].rate == standing.rate }
+
+  // A dealer can decline any showroom car of its own, and no other.
   claim succeeds
     == (1 <= car_number <= old @list.cars.size
       and (old @list.cars)[car_number - 1].award is some(award)
@@ -196,6 +119,8 @@ pub fn Allocation.decline(edit self, car_number: Int, dealer_name: Str) {
 
   @list.take_back(car_number - 1)
   @standings[dealer].cars -= 1
+  proof stays_crowded_out(old @list, @list)
+  prove if (old self).puts_orders_first() { @puts_orders_first() }
 
   // An order that's still waiting didn't fit before any showroom had a car, so it won't fit now.
   @share(:showroom)
@@ -203,33 +128,14 @@ pub fn Allocation.decline(edit self, car_number: Int, dealer_name: Str) {
 
 // Awards cars for one purpose, until no dealer can take another.
 fn Allocation.share(edit self, purpose: Purpose) {
-  claim identical(@list.factory, old @list.factory) and @dealers == old @dealers
-  claim @list.cars.size >= old @list.cars.size
-    and every at, car in old @list.cars { car.award is none or @list.cars[at] == car }
   claim every request: Request { request.purpose != purpose or not @can_award(request) }
-  claim if (old self).puts_orders_first() { @puts_orders_first() }
+  claim @only_adds_to(old self)
   claim if purpose is :customer and (old self).has_only_orders() { @has_only_orders() }
-  claim every request: Request {
-    if @can_award(request) { (old self).can_award(request) }
-  }
-
-  claim every at, standing in old @standings { @standings[at].rate == standing.rate }
-  claim every at, car in old @list.cars { @list.cars[at].declined == car.declined }
 
   var queue = Line(@standings)
   while @list.has_free_car() {
-    invariant @list.cars.size >= old @list.cars.size
-      and every at, car in old @list.cars { car.award is none or @list.cars[at] == car }
-
-    invariant if (old self).puts_orders_first() { @puts_orders_first() }
+    invariant @only_adds_to(old self)
     invariant if purpose is :customer and (old self).has_only_orders() { @has_only_orders() }
-
-    invariant every request: Request {
-      if @can_award(request) { (old self).can_award(request) }
-    }
-
-    invariant every at, standing in old @standings { @standings[at].rate == standing.rate }
-    invariant every at, car in old @list.cars { @list.cars[at].declined == car.declined }
 
     // The line holds the present standing of every dealer that can take a car.
     invariant every standing in queue.waiting() { @standings.get(standing.dealer) == standing }
@@ -249,6 +155,7 @@ fn Allocation.share(edit self, purpose: Purpose) {
   }
 }
 
+// Every award is made here, so these conditions hold for each one.
 fn Allocation.give(edit self, at: Size, award: Award) {
   proved require at == @list.cars.size
     or (at < @list.cars.size and is_free_for(@list.cars[at], award.request.dealer))
@@ -264,27 +171,20 @@ fn Allocation.give(edit self, at: Size, award: Award) {
     }
   }
 
-  claim identical(@list.factory, old @list.factory) and @dealers == old @dealers
+  claim @only_adds_to(old self)
   claim every dealer, standing in old @standings {
     dealer == award.request.dealer or @standings[dealer] == standing
   }
 
-  claim @list.cars.size >= old @list.cars.size
-    and every other, car in old @list.cars { car.award is none or @list.cars[other] == car }
-  claim every request: Request {
-    if @can_award(request) { (old self).can_award(request) }
-  }
-
-  claim if (old self).puts_orders_first() { @puts_orders_first() }
   claim if award.request.purpose is :customer and (old self).has_only_orders() {
     @has_only_orders()
   }
 
-  claim every dealer, standing in old @standings { @standings[dealer].rate == standing.rate }
-  claim every other, car in old @list.cars { @list.cars[other].declined == car.declined }
-
   @list.assign(at, award)
   @standings[award.request.dealer].cars += 1
+  proof stays_crowded_out(old @list, @list)
+  prove if (old self).puts_orders_first() { @puts_orders_first() }
+  prove every request: Request { (old self).can_award(request) or not @can_award(request) }
 }
 
 // The first of a dealer's orders or choices that it still wants and that can be built.

@@ -1,0 +1,111 @@
+// The terms that allocation's claims are written in. None of this runs.
+part of allocation
+
+spec fn goes_to(car: Car, dealer: Int) -> Bool {
+  car.award is some(award) and award.request.dealer == dealer
+}
+
+spec fn asked_quantity(dealers: [Dealer], request: Request) -> Int {
+  dealer = dealers.get(request.dealer) else return 0
+  match request.purpose {
+    :customer => if dealer.orders.get(request.position) is some(order) and order.verified {
+      1
+    } else {
+      0
+    }
+    :showroom => if dealer.choices.get(request.position) is some(choice) {
+      choice.quantity
+    } else {
+      0
+    }
+  }
+}
+
+spec fn asked_version(dealers: [Dealer], request: Request) -> Text? {
+  dealer = try dealers.get(request.dealer)
+  match request.purpose {
+    :customer => (try dealer.orders.get(request.position)).version
+    :showroom => (try dealer.choices.get(request.position)).version
+  }
+}
+
+// Whether a request wants another car, of a version that the limits allow.
+spec fn Allocation.can_fill(self, request: Request) -> Bool {
+  @list.cars.count(car => fills(car, request)) < asked_quantity(@dealers, request)
+    and not @withdrawn.has(request)
+    and asked_version(@dealers, request) is some(version)
+    and @list.can_build(version)
+}
+
+// Whether a request could be awarded a car right now.
+spec fn Allocation.can_award(self, request: Request) -> Bool {
+  @can_fill(request) and @list.has_car_for(request.dealer)
+}
+
+spec fn is_for_customer(car: Car) -> Bool {
+  car.award is some(award) and award.request.purpose is :customer
+}
+
+// Whether customers' cars alone use up the production, or one of this version's options.
+spec fn is_crowded_out_by_orders(list: BuildList, version: Str) -> Bool {
+  opaque
+  list.cars.count(car => is_for_customer(car)) >= list.factory.production
+    or any option, limit in list.factory.limits {
+      needs_option(list.factory, version, option) and used_by_orders(list, option) >= limit
+    }
+}
+
+spec fn used_by_orders(list: BuildList, option: Str) -> Int {
+  list.cars.count(car => is_for_customer(car) and has_option(list.factory, car, option))
+}
+
+proof fn stays_crowded_out(before: BuildList, after: BuildList) {
+  require identical(before.factory, after.factory)
+  require before.cars.count(car => is_for_customer(car))
+    <= after.cars.count(car => is_for_customer(car))
+  require every option, _ in before.factory.limits {
+    used_by_orders(before, option) <= used_by_orders(after, option)
+  }
+
+  claim every version: Text {
+    if is_crowded_out_by_orders(before, version) { is_crowded_out_by_orders(after, version) }
+  }
+}
+
+spec fn Allocation.has_only_orders(self) -> Bool {
+  every car in @list.cars { is_for_customer(car) }
+}
+
+proof fn orders_were_served(allocation: Allocation) {
+  require allocation.has_only_orders()
+  require every request: Request {
+    request.purpose != :customer or not allocation.can_award(request)
+  }
+
+  claim allocation.puts_orders_first()
+}
+
+// A verified order waits only if it wouldn't fit even with every showroom car removed.
+pub spec fn Allocation.puts_orders_first(self) -> Bool {
+  every request: Request {
+    if request.purpose is :customer
+        and @list.cars.count(car => fills(car, request)) < asked_quantity(@dealers, request) {
+      asked_version(@dealers, request) is some(version) and is_crowded_out_by_orders(@list, version)
+    }
+  }
+}
+
+// What any run of awards preserves. They change no earlier award, decline or selling rate, never
+// make room for another award, and never put a showroom ahead of an order.
+spec fn Allocation.only_adds_to(self, before: Allocation) -> Bool {
+  identical(@list.factory, before.list.factory)
+    and @dealers == before.dealers
+    and identical(@withdrawn, before.withdrawn)
+    and @standings.size == before.standings.size
+    and (every at, standing in before.standings { @standings[at].rate == standing.rate })
+    and @list.cars.size >= before.list.cars.size
+    and (every at, car in before.list.cars { car.award is none or @list.cars[at] == car })
+    and (every at, car in before.list.cars { @list.cars[at].declined == car.declined })
+    and (every request: Request { before.can_award(request) or not @can_award(request) })
+    and (@puts_orders_first() or not before.puts_orders_first())
+}
