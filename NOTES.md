@@ -19,3 +19,19 @@
 4. Each car goes to the dealer with the fewest days of supply, of those that can take one.
 5. I get my best choice that can be built, and never a car that I didn't ask for.
 6. A car that I decline is offered to the others and never again to me, and nobody else loses one.
+
+## Other rules
+- A tie in days of supply goes to the faster seller, then to the dealer with fewer cars, and then to
+  the one listed first. Supplies are compared exactly, and only rounded for printing.
+- A dealer with no cars has no days of supply, even if it sold nothing. With a car and a rate of
+  zero, its supply is unlimited, so it comes last.
+- An unverified order gets no car, even if production is left over. It's reported as waiting.
+- A dealer that declines a car is offered no more of that version for its showroom that month. It
+  keeps those that it already has, and the declined car stops counting toward its supply.
+- A declined car keeps its number. Declined cars are offered before unused production, longest
+  waiting first, and one that nobody can take isn't built.
+- A month is refused if it names an unknown version or option, repeats a dealer's name or an order's
+  id, or has a dealer that was out of stock for longer than the period, or that sold cars while out
+  of stock on every day. Names are compared exactly as they're spelled.
+- Counts of cars, and the total of all sales, are at most 4,294,967,295. A period is 1 to 65,535 days.
+- If any decline is refused, the command prints no list.
