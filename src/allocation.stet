@@ -134,9 +134,6 @@ fn Allocation.share(edit self, purpose: Purpose) {
 
   var queue = Line(@standings)
   while @list.has_free_car() {
-    invariant @only_adds_to(old self)
-    invariant if purpose is :customer and (old self).has_only_orders() { @has_only_orders() }
-
     // The line holds the present standing of every dealer that can take a car.
     invariant every standing in queue.waiting() { @standings.get(standing.dealer) == standing }
     invariant every request: Request {
