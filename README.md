@@ -27,17 +27,19 @@ and why, each dealer's total, and the options used. `--csv` prints just the buil
       5  Ashby   Eco      choice 2    lowest supply, 2.5 days (2 cars, 8 sold in 10 days); no red left for a higher choice
 
 A month is a JSON file like [demo/march.json](demo/march.json). Unknown fields are refused.
+`limits`, `orders` and `choices` may be left out, and are then empty. Every other field is required,
+including each order's `verified` and each choice's `quantity`.
 
 | Field | Meaning |
 |-|-|
 | `factory.production` | how many cars can be built |
-| `factory.limits` | how many cars may have each scarce option (optional) |
+| `factory.limits` | how many cars may have each scarce option |
 | `factory.versions` | each version, with the scarce options that it has |
 | `period_days` | how many days the sales figures cover |
 | `dealers[].name`, `sold`, `days_out_of_stock` | a dealer, and how it did in that period |
 | `dealers[].in_stock`, `in_transit` | the cars that it has, and that are on their way |
-| `dealers[].orders` | customer orders, oldest first: `id`, `version`, `verified` (optional) |
-| `dealers[].choices` | showroom choices, best first: `version`, and at most what `quantity` (optional) |
+| `dealers[].orders` | customer orders, oldest first: each an `id`, a `version` and whether it's `verified` |
+| `dealers[].choices` | showroom choices, best first: each a `version` and the largest `quantity` wanted |
 
 Declines are a CSV file with the columns `car` and `dealer`. Nothing is saved, and the same files
 always give the same list. So once a list is out, leave the month's file as it is, add each decline

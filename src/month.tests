@@ -16,6 +16,25 @@ test "JSON that could lose a limit is refused" {
   expect read_factory(`"production":2,"versions":{},"limits":{"a":1,"a":9}`) fails json.Error { .. }
 }
 
+fn read_dealer(fields: Str) -> Dealer {
+  figures = `"name":"A","sold":1,"days_out_of_stock":0,"in_stock":0,"in_transit":0,`
+  start = `{"factory":{"production":1,"versions":{}},"period_days":30,"dealers":[{`
+  Month.from_json(start + figures + fields + "}]}").dealers[0]
+}
+
+test "limits, orders and choices may be left out" {
+  expect read_factory(`"production":2,"versions":{}`).limits.is_empty()
+  expect read_dealer(each(`"orders":[]`, `"choices":[]`)) == dealer_named("A", sold: 1)
+}
+
+test "an order has to say whether it's verified, and a choice how many cars it's for" {
+  expect read_dealer(`"orders":[{"id":"7","version":"Eco","verified":false}]`).orders
+    == [ordered("7", "Eco", verified: false)]
+  expect read_dealer(`"orders":[{"id":"7","version":"Eco"}]`) fails json.Error { .. }
+  expect read_dealer(`"choices":[{"version":"Eco","quantity":2}]`).choices == [wants(2, "Eco")]
+  expect read_dealer(`"choices":[{"version":"Eco"}]`) fails json.Error { .. }
+}
+
 test "a misspelled option doesn't escape its limit" {
   var misspelled = factory(1)
   misspelled.versions["Eco"] = ["hybird"]
