@@ -81,13 +81,15 @@ These hold of every allocation that the library returns, and after any declines:
 - No dealer gets more than it asked for, another version, or a car for an unverified order.
 - A dealer can decline any of its own showroom cars, and no other. That car never returns to it, and
   no other award changes. A refused decline changes nothing.
+- A decline closes that dealer's showroom choices of that version, and they get no more cars.
+  Nothing else ever closes a choice or an order, or keeps a free car from a dealer.
 - A car, new or declined, is left over only if no showroom can take it.
 
 ## What's only tested
 
 - Reading and validating the files, and that a valid month is allocated without a crash.
 - The tie-breaks, and the average rate for a dealer that never had a car.
-- Which of a dealer's choices a decline closes, and which free car is offered first.
+- Which free car is offered first.
 - The explanations, and everything that's printed.
 
 The library is also compared with a slow model on 2,000 random months, and the built command is

@@ -22,7 +22,13 @@ pub type Allocation {
   claim every car in @list.cars {
     if car.award is some(award) { asked_version(@dealers, award.request) == award.version }
   }
-  claim every request in @withdrawn { request.purpose is :showroom }
+  // A choice is closed exactly when its own dealer has declined that version. No order ever is.
+  claim every request: Request {
+    @withdrawn.has(request)
+      == (request.purpose is :showroom
+        and asked_version(@dealers, request) is some(version)
+        and @list.has_decline(request.dealer, version))
+  }
   // A dealer's supply counts exactly its stock, its cars in transit and its awards.
   claim @standings.size == @dealers.size and every at, dealer in @dealers {
     @standings[at].dealer == at
@@ -46,9 +52,13 @@ pub fn allocate(plan: Month) -> Allocation {
 
   claim if succeeds { result.puts_orders_first() }
 
-  // It stops only when no request can be awarded a car.
+  // Nothing starts out closed or declined, and it stops only when no request can be awarded a car.
   claim if succeeds {
-    result.withdrawn.is_empty() and every request: Request { not result.can_award(request) }
+    result.withdrawn.is_empty() and every car in result.list.cars { car.declined.is_empty() }
+  }
+
+  claim if succeeds {
+    every request: Request { not result.can_award(request) }
   }
 
   // Dealers are ranked by their sales on the days when they had something to sell.
@@ -100,6 +110,24 @@ pub fn Allocation.decline(edit self, car_number: Int, dealer_name: Str) {
     every request: Request { request.purpose != :showroom or not @can_award(request) }
   }
 
+  // It closes this dealer's choices of this version, and nothing else.
+  claim if succeeds {
+    (old @list.cars)[car_number - 1].award is some(award) and every request: Request {
+      @withdrawn.has(request)
+        == ((old @withdrawn).has(request) or is_choice_of_same(@dealers, request, award))
+    }
+  }
+
+  // No other car is marked as declined, which would keep it from a dealer.
+  claim every at, car in @list.cars {
+    at == car_number - 1
+      or if (old @list.cars).get(at) is some(before) {
+        car.declined == before.declined
+      } else {
+        car.declined.is_empty()
+      }
+  }
+
   // Every other award stands.
   claim @list.cars.size >= old @list.cars.size and every at, car in old @list.cars {
     at == car_number - 1 or car.award is none or @list.cars[at] == car
@@ -112,6 +140,12 @@ pub fn Allocation.decline(edit self, car_number: Int, dealer_name: Str) {
   if award.request.purpose is :customer { fail Refusal.customers_car }
 
   for position, choice in @dealers[dealer].choices {
+    invariant every request: Request {
+      @withdrawn.has(request)
+        == ((old @withdrawn).has(request)
+          or (is_choice_of_same(@dealers, request, award) and request.position < position))
+    }
+
     if choice.version == award.version {
       @withdrawn.add(Request { dealer, purpose: :showroom, position })
     }
@@ -154,11 +188,10 @@ fn Allocation.share(edit self, purpose: Purpose) {
 
 // Every award is made here, so these conditions hold for each one.
 fn Allocation.give(edit self, at: Size, award: Award) {
+  proved require @can_award(award.request)
   proved require at == @list.cars.size
     or (at < @list.cars.size and is_free_for(@list.cars[at], award.request.dealer))
   proved require asked_version(@dealers, award.request) == award.version
-  proved require @list.cars.count(car => fills(car, award.request))
-    < asked_quantity(@dealers, award.request)
 
   // No needier dealer could have had a car, and this one couldn't have had a higher choice.
   proved require every other: Request {
@@ -190,8 +223,7 @@ fn Allocation.best_offer(self, dealer: Size, purpose: Purpose) -> Award? {
     award.request.dealer == dealer
       and award.request.purpose == purpose
       and asked_version(@dealers, award.request) == award.version
-      and @list.cars.count(car => fills(car, award.request))
-        < asked_quantity(@dealers, award.request)
+      and @can_fill(award.request)
   }
 
   claim every other: Request {

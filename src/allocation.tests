@@ -112,3 +112,15 @@ test "a declined version doesn't come back as another car, even if it was listed
   allocation.decline(1, "A")
   expect allocation.summary() == "nobody"
 }
+
+test "a decline leaves open the dealer's other versions, and other dealers' choices" {
+  var allocation = allocate(month_of(factory(2, red: 1), [
+    dealer_named("A", choices: [wants(1, "Sport"), wants(1, "Top")]),
+    dealer_named("B", in_stock: 9, choices: [wants(1, "Sport")]),
+  ]))
+  expect allocation.summary() == "A Sport"
+  allocation.decline(1, "A")
+  expect allocation.summary() == "nobody, A Top"
+  allocation.decline(2, "A")
+  expect allocation.summary() == "B Sport, nobody"
+}

@@ -29,6 +29,13 @@ spec fn asked_version(dealers: [Dealer], request: Request) -> Text? {
   }
 }
 
+// Whether a request is a showroom choice of the same dealer as this award, for the same version.
+spec fn is_choice_of_same(dealers: [Dealer], request: Request, award: Award) -> Bool {
+  request.purpose is :showroom
+    and request.dealer == award.request.dealer
+    and asked_version(dealers, request) == award.version
+}
+
 // Whether a request wants another car, of a version that the limits allow.
 spec fn Allocation.can_fill(self, request: Request) -> Bool {
   @list.cars.count(car => fills(car, request)) < asked_quantity(@dealers, request)
@@ -106,6 +113,7 @@ spec fn Allocation.only_adds_to(self, before: Allocation) -> Bool {
     and @list.cars.size >= before.list.cars.size
     and (every at, car in before.list.cars { car.award is none or @list.cars[at] == car })
     and (every at, car in before.list.cars { @list.cars[at].declined == car.declined })
+    and (every at, car in @list.cars { at < before.list.cars.size or car.declined.is_empty() })
     and (every request: Request { before.can_award(request) or not @can_award(request) })
     and (@puts_orders_first() or not before.puts_orders_first())
 }

@@ -68,6 +68,27 @@ pub spec fn BuildList.has_car_for(self, dealer: Int) -> Bool {
   @cars.size < @factory.production or any car in @cars { is_free_for(car, dealer) }
 }
 
+// Whether any car's record shows that this dealer declined this version.
+pub spec fn BuildList.has_decline(self, dealer: Int, version: Str) -> Bool {
+  opaque
+  any car in @cars {
+    any earlier in car.declined {
+      earlier.request.dealer == dealer and earlier.version == version
+    }
+  }
+}
+
+// Whether the declines on record are those from before, and that of this award.
+pub spec fn BuildList.adds_decline_to(self, before: BuildList, award: Award) -> Bool {
+  every dealer: Int {
+    every version: Text {
+      @has_decline(dealer, version)
+        == (before.has_decline(dealer, version)
+          or (dealer == award.request.dealer and version == award.version))
+    }
+  }
+}
+
 pub spec fn is_free_for(car: Car, dealer: Int) -> Bool {
   car.award is none and every earlier in car.declined { earlier.request.dealer != dealer }
 }
@@ -140,6 +161,12 @@ pub fn BuildList.assign(edit self, at: Size, take award: Award) {
   claim every other, car in old @cars { other == at or @cars[other] == car }
 
   claim every other, car in old @cars { @cars[other].declined == car.declined }
+  claim at < old @cars.size or @cars[at].declined.is_empty()
+  claim every dealer: Int {
+    every version: Text {
+      @has_decline(dealer, version) == (old self).has_decline(dealer, version)
+    }
+  }
 
   // An award never makes room for another.
   claim every version: Text {
@@ -171,6 +198,7 @@ pub fn BuildList.take_back(edit self, at: Size) {
   claim (old @cars)[at].award is some(award)
     and @cars[at].declined == (old @cars)[at].declined + [award]
   claim every other, car in old @cars { other == at or @cars[other] == car }
+  claim (old @cars)[at].award is some(award) and @adds_decline_to(old self, award)
 
   award = @cars[at].award.take() else panic("only an awarded car is taken back")
   options = @factory.versions[award.version]
