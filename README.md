@@ -69,6 +69,8 @@ with the figures behind it, and `report.explain` puts one into words. `allocate`
 
 ## What's proved
 
+`allocate` refuses a month exactly when it has one of the mistakes that [NOTES.md](NOTES.md) lists.
+
 These hold of every allocation that the library returns, and after any declines:
 
 - The list has no more cars than are produced, and no more of an option than its limit.
@@ -87,7 +89,7 @@ These hold of every allocation that the library returns, and after any declines:
 
 ## What's only tested
 
-- Reading and validating the files, and that a valid month is allocated without a crash.
+- Reading the files, which mistake is named, and that a valid month is allocated without a crash.
 - The tie-breaks, and the average rate for a dealer that never had a car.
 - Which free car is offered first.
 - The explanations, and everything that's printed.

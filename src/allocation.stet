@@ -46,6 +46,7 @@ pub table Refusal | message: Str {
 // Fills the verified orders, and then shares what's left among the showrooms. It fails with a
 // `month.Mistake` if the month isn't valid.
 pub fn allocate(plan: Month) -> Allocation {
+  claim succeeds == plan.is_valid()
   claim if succeeds {
     identical(result.list.factory, plan.factory) and result.dealers == plan.dealers
   }

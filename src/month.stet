@@ -1,4 +1,6 @@
 // What's known at the start of a month: what the factory can build, and how each dealer stands.
+part month_terms
+
 import json { Json }
 import system
 import ./supply { Rate, Standing }
@@ -64,16 +66,35 @@ pub fn Month.from_json(source: [u8]) -> Month { json.decode_strict<Month>(source
 
 // Fails with the first mistake that it finds.
 pub fn Month.validate(self) {
-  for version, options in @factory.versions {
-    for option in options {
-      if not @factory.limits.has(option) { fail Mistake.unknown_option(version, option) }
-    }
-  }
+  claim succeeds == @is_valid()
 
+  @factory.validate()
   var names = Set<Text>(), order_ids = Set<Text>()
-  for dealer in @dealers {
+  for at, dealer in @dealers {
+    invariant every name: Text {
+      names.has(name) == any one in @dealers[..at] { one.name == name }
+    }
+
+    invariant every id: Text {
+      order_ids.has(id) == any one in @dealers[..at] { has_order(one.orders, id) }
+    }
+
+    invariant are_distinct(@dealers[..at])
+    invariant every one in @dealers[..at] { @is_valid_dealer(one) }
+
     if not names.add(dealer.name) { fail Mistake.repeated_dealer(dealer.name) }
-    for order in dealer.orders {
+    for position, order in dealer.orders {
+      invariant every id: Text {
+        order_ids.has(id)
+          == (has_order(dealer.orders[..position], id)
+            or any one in @dealers[..at] { has_order(one.orders, id) })
+      }
+
+      invariant has_distinct_ids(dealer.orders[..position])
+      invariant every one in @dealers[..at] {
+        every done in dealer.orders[..position] { not has_order(one.orders, done.id) }
+      }
+
       if not order_ids.add(order.id) { fail Mistake.repeated_order(order.id) }
     }
 
@@ -83,7 +104,19 @@ pub fn Month.validate(self) {
   if @total_sold() > u32.max_value() { fail Mistake.too_many_sales }
 }
 
+fn Factory.validate(self) {
+  claim succeeds == @limits_every_option()
+
+  for version, options in @versions {
+    if options.first_where(option => not @limits.has(option)) is some(unknown) {
+      fail Mistake.unknown_option(version, unknown)
+    }
+  }
+}
+
 fn Month.validate_dealer(self, dealer: Dealer) {
+  claim succeeds == @is_valid_dealer(dealer)
+
   if dealer.days_out_of_stock > @period_days { fail Mistake.out_of_stock_too_long(dealer.name) }
   if dealer.days_out_of_stock == @period_days and dealer.sold > 0 {
     fail Mistake.sold_without_stock(dealer.name)

@@ -39,6 +39,8 @@ test "a misspelled option doesn't escape its limit" {
   var misspelled = factory(1)
   misspelled.versions["Eco"] = ["hybird"]
   expect month_of(misspelled, []).validate() fails :unknown_option("Eco", "hybird")
+  expect "{Mistake.unknown_option("Eco", "hybird")}"
+    == `Eco has "hybird", which isn't in the limits`
 }
 
 test "names have to be known, and used once" {
