@@ -77,6 +77,8 @@ These hold of every allocation that the library returns, and after any declines:
 - A verified order waits only if other customers' cars use up the production, or one of its options.
 - A dealer that had something to sell on any day is ranked by its sales over just those days. More
   days out of stock never make that rate lower.
+- A dealer that had nothing to sell on any day is ranked by all the sales, over all the days with
+  something to sell. That's never below the slowest dealer that had stock, nor zero if anyone sold.
 - No showroom car passes over a dealer with fewer days of supply that could have taken one, and the
   same holds among orders. Nor does an award pass over anything higher on the dealer's own list that
   was still open and could be built.
@@ -90,7 +92,7 @@ These hold of every allocation that the library returns, and after any declines:
 ## What's only tested
 
 - Reading the files, which mistake is named, and that a valid month is allocated without a crash.
-- The tie-breaks, and the average rate for a dealer that never had a car.
+- The tie-breaks.
 - Which free car is offered first.
 - The explanations, and everything that's printed.
 

@@ -62,14 +62,9 @@ pub fn allocate(plan: Month) -> Allocation {
     every request: Request { not result.can_award(request) }
   }
 
-  // Dealers are ranked by their sales on the days when they had something to sell.
+  // No day with nothing to sell goes into any dealer's rate.
   claim if succeeds {
-    every at, dealer in plan.dealers {
-      if dealer.days_out_of_stock < plan.period_days {
-        result.standings[at].rate.sold == dealer.sold
-          and result.standings[at].rate.days == plan.period_days - dealer.days_out_of_stock
-      }
-    }
+    every at, dealer in plan.dealers { plan.rates_fairly(dealer, result.standings[at]) }
   }
 
   plan.validate()
@@ -92,7 +87,7 @@ pub fn Allocation.decline(edit self, car_number: Int, dealer_name: Str) {
   claim if fails { identical(self, old self) }
   claim if (old self).puts_orders_first() { @puts_orders_first() }
   claim identical(@list.factory, old @list.factory) and @dealers == old @dealers
-  claim every at, standing in old @standings { @standings[at].rate == standing.rate }
+  claim every at, standing in old @standings { has_same_rate(@standings[at], standing) }
 
   // A dealer can decline any showroom car of its own, and no other.
   claim succeeds

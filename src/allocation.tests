@@ -28,6 +28,16 @@ test "a dealer that sold out isn't taken for a slow seller" {
   expect allocation.summary() == "Starved Base"
 }
 
+test "a dealer that never had a car isn't ranked behind the slowest seller" {
+  choices = [wants(9, "Base")]
+  allocation = allocate(month_of(factory(3), [
+    dealer_named("Slow", sold: 3, in_stock: 1, choices: choices),
+    dealer_named("Fast", sold: 15, in_stock: 50, choices: choices),
+    dealer_named("New", sold: 0, days_out_of_stock: 30, in_transit: 1, choices: choices),
+  ]))
+  expect allocation.summary() == "New Base, New Base, New Base"
+}
+
 test "a dealer moves down its choices as they're filled or run short" {
   choices = [wants(2, "Top"), wants(1, "Eco"), wants(1, "Base")]
   allocation = allocate(month_of(factory(9, red: 1), [dealer_named("A", choices: choices)]))

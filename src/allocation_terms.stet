@@ -5,6 +5,10 @@ spec fn goes_to(car: Car, dealer: Int) -> Bool {
   car.award is some(award) and award.request.dealer == dealer
 }
 
+spec fn has_same_rate(a: Standing, b: Standing) -> Bool {
+  a.rate == b.rate and a.is_rate_average == b.is_rate_average
+}
+
 spec fn asked_quantity(dealers: [Dealer], request: Request) -> Int {
   dealer = dealers.get(request.dealer) else return 0
   match request.purpose {
@@ -109,7 +113,7 @@ spec fn Allocation.only_adds_to(self, before: Allocation) -> Bool {
     and @dealers == before.dealers
     and identical(@withdrawn, before.withdrawn)
     and @standings.size == before.standings.size
-    and (every at, standing in before.standings { @standings[at].rate == standing.rate })
+    and (every at, standing in before.standings { has_same_rate(@standings[at], standing) })
     and @list.cars.size >= before.list.cars.size
     and (every at, car in before.list.cars { car.award is none or @list.cars[at] == car })
     and (every at, car in before.list.cars { @list.cars[at].declined == car.declined })

@@ -128,10 +128,17 @@ fn Month.validate_dealer(self, dealer: Dealer) {
   }
 }
 
-fn Month.total_sold(self) -> i128 { @dealers.sum(dealer => i128(dealer.sold)) }
+fn Month.total_sold(self) -> i128 {
+  claim result == @dealers.sum(dealer => dealer.sold)
+
+  @dealers.sum(dealer => i128(dealer.sold))
+}
 
 // All the dealers' sales, over all the days on which they had something to sell.
 fn Month.average_rate(self) -> Rate {
+  proved require @is_valid()
+  claim @is_average_rate(result)
+
   days = @dealers.sum(dealer => Int(@period_days) - dealer.days_out_of_stock)
   if days == 0 { return Rate { sold: 0, days: 1 } }  // At a launch, nobody has had a car yet.
   Rate { sold: u32(@total_sold()), days }
@@ -140,17 +147,13 @@ fn Month.average_rate(self) -> Rate {
 // Where each dealer of a valid month stands before any award. A dealer that never had anything to
 // sell is taken to sell at the average rate.
 pub fn Month.standings(self) -> List<Standing> {
+  proved require @is_valid()
   claim result.size == @dealers.size
   claim every at, dealer in @dealers {
     result[at].dealer == at and result[at].cars == dealer.in_stock + dealer.in_transit
   }
 
-  claim every at, dealer in @dealers {
-    if dealer.days_out_of_stock < @period_days {
-      result[at].rate.sold == dealer.sold
-        and result[at].rate.days == @period_days - dealer.days_out_of_stock
-    }
-  }
+  claim every at, dealer in @dealers { @rates_fairly(dealer, result[at]) }
 
   average = @average_rate()
   List.filled_by(@dealers.size, at => {

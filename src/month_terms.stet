@@ -44,3 +44,58 @@ spec fn has_distinct_ids(orders: [Order]) -> Bool {
 spec fn has_order(orders: [Order], id: Str) -> Bool {
   any order in orders { order.id == id }
 }
+
+// A dealer is ranked by its sales on the days when it had something to sell. If there was no such
+// day, it's ranked by the average rate, and marked so.
+pub spec fn Month.rates_fairly(self, dealer: Dealer, standing: Standing) -> Bool {
+  if @days_with_stock(dealer) > 0 {
+    standing.rate.sold == dealer.sold
+      and standing.rate.days == @days_with_stock(dealer)
+      and not standing.is_rate_average
+  } else {
+    @is_average_rate(standing.rate) and standing.is_rate_average
+  }
+}
+
+pub spec fn Month.days_with_stock(self, dealer: Dealer) -> Int {
+  @period_days - dealer.days_out_of_stock
+}
+
+// All the sales, over all the days with something to sell. If there were none, the rate is zero.
+spec fn Month.is_average_rate(self, rate: Rate) -> Bool {
+  rate.sold == @dealers.sum(dealer => dealer.sold)
+    and rate.days == max(@dealers.sum(dealer => @days_with_stock(dealer)), 1)
+}
+
+// Whether a dealer had something to sell, and sold it no faster than this.
+pub spec fn Month.sold_no_faster(self, dealer: Dealer, rate: Rate) -> Bool {
+  @days_with_stock(dealer) > 0 and dealer.sold * rate.days <= rate.sold * @days_with_stock(dealer)
+}
+
+// A dealer that never had a car is never taken to sell more slowly than all of those that had one,
+// nor to sell nothing while another sold something.
+pub proof fn having_no_stock_never_hurts(plan: Month, starved: Dealer, standing: Standing) {
+  require plan.is_valid(), plan.days_with_stock(starved) == 0, plan.rates_fairly(starved, standing)
+  claim if any dealer in plan.dealers { plan.days_with_stock(dealer) > 0 } {
+    any dealer in plan.dealers { plan.sold_no_faster(dealer, standing.rate) }
+  }
+
+  claim if any dealer in plan.dealers { dealer.sold > 0 } { standing.rate.sold > 0 }
+
+  if not plan.dealers.any(dealer => plan.sold_no_faster(dealer, standing.rate)) {
+    faster_ones_add_up(plan, plan.dealers, standing.rate)
+  }
+}
+
+// If each dealer that had stock beats a rate, then so do they all together.
+proof fn faster_ones_add_up(plan: Month, dealers: [Dealer], rate: Rate) {
+  require every dealer in dealers {
+    plan.days_with_stock(dealer) >= 0 and not plan.sold_no_faster(dealer, rate)
+  }
+
+  spec sold = dealers.sum(dealer => dealer.sold)
+  spec days = dealers.sum(dealer => plan.days_with_stock(dealer))
+  claim sold * rate.days >= rate.sold * days + if days > 0 { 1 } else { 0 }
+
+  if dealers.size > 0 { faster_ones_add_up(plan, dealers[..dealers.size - 1], rate) }
+}
