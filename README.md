@@ -70,6 +70,7 @@ with the figures behind it, and `report.explain` puts one into words. `allocate`
 ## What's proved
 
 `allocate` refuses a month exactly when it has one of the mistakes that [NOTES.md](NOTES.md) lists.
+Neither it nor `decline` can crash or run forever, given enough memory.
 
 These hold of every allocation that the library returns, and after any declines:
 
@@ -91,7 +92,7 @@ These hold of every allocation that the library returns, and after any declines:
 
 ## What's only tested
 
-- Reading the files, which mistake is named, and that a valid month is allocated without a crash.
+- Reading the files, and which mistake is named.
 - The tie-breaks.
 - Which free car is offered first.
 - The explanations, and everything that's printed.

@@ -22,6 +22,7 @@ pub type Allocation {
   claim every car in @list.cars {
     if car.award is some(award) { asked_version(@dealers, award.request) == award.version }
   }
+  claim every dealer in @dealers { @list.factory.offers_all_of(dealer) }
   // A choice is closed exactly when its own dealer has declined that version. No order ever is.
   claim every request: Request {
     @withdrawn.has(request)
@@ -47,6 +48,8 @@ pub table Refusal | message: Str {
 // `month.Mistake` if the month isn't valid.
 pub fn allocate(plan: Month) -> Allocation {
   claim succeeds == plan.is_valid()
+  claim never panics
+  claim terminates
   claim if succeeds {
     identical(result.list.factory, plan.factory) and result.dealers == plan.dealers
   }
@@ -84,6 +87,8 @@ pub fn allocate(plan: Month) -> Allocation {
 // Takes back a showroom car, by its number from 1, and offers it to the other dealers. Its dealer
 // is offered no more of that version this month.
 pub fn Allocation.decline(edit self, car_number: Int, dealer_name: Str) {
+  claim never panics
+  claim terminates
   claim if fails { identical(self, old self) }
   claim if (old self).puts_orders_first() { @puts_orders_first() }
   claim identical(@list.factory, old @list.factory) and @dealers == old @dealers
@@ -164,6 +169,8 @@ fn Allocation.share(edit self, purpose: Purpose) {
 
   var queue = Line(@standings)
   while @list.has_free_car() {
+    decreases (@list.factory.production - @list.award_count(), queue.waiting().size)
+
     // The line holds the present standing of every dealer that can take a car.
     invariant every standing in queue.waiting() { @standings.get(standing.dealer) == standing }
     invariant every request: Request {
@@ -185,6 +192,7 @@ fn Allocation.share(edit self, purpose: Purpose) {
 // Every award is made here, so these conditions hold for each one.
 fn Allocation.give(edit self, at: Size, award: Award) {
   proved require @can_award(award.request)
+  proved require at < @list.factory.production
   proved require at == @list.cars.size
     or (at < @list.cars.size and is_free_for(@list.cars[at], award.request.dealer))
   proved require asked_version(@dealers, award.request) == award.version
@@ -198,6 +206,7 @@ fn Allocation.give(edit self, at: Size, award: Award) {
   }
 
   claim @only_adds_to(old self)
+  claim @list.award_count() == (old @list).award_count() + 1
   claim every dealer, standing in old @standings {
     dealer == award.request.dealer or @standings[dealer] == standing
   }
@@ -215,6 +224,7 @@ fn Allocation.give(edit self, at: Size, award: Award) {
 
 // The first of a dealer's orders or choices that it still wants and that can be built.
 fn Allocation.best_offer(self, dealer: Size, purpose: Purpose) -> Award? {
+  proved require dealer < @dealers.size
   claim if result is some(award) {
     award.request.dealer == dealer
       and award.request.purpose == purpose
@@ -242,6 +252,8 @@ fn Allocation.best_offer(self, dealer: Size, purpose: Purpose) -> Award? {
 }
 
 fn Allocation.request_count(self, dealer: Size, purpose: Purpose) -> Size {
+  proved require dealer < @dealers.size
+
   match purpose {
     :customer => @dealers[dealer].orders.size
     :showroom => @dealers[dealer].choices.size

@@ -43,6 +43,10 @@ pub type BuildList {
       every earlier in car.declined { earlier.request.dealer != award.request.dealer }
     }
   }
+  claim @factory.limits_every_option()
+  claim every car in @cars {
+    if car.award is some(award) { @factory.versions.has(award.version) }
+  }
   // The running totals agree with the cars.
   claim every option, limit in @factory.limits {
     @options_left.get(option) is some(left)
@@ -54,6 +58,8 @@ pub type BuildList {
   claim every option, _ in @options_left { @factory.limits.has(option) }
   claim every at in @returned { at < @cars.size and @cars[at].award is none }
   claim every at, car in @cars { car.award is not none or @returned.has(at) }
+
+pub spec fn BuildList.award_count(self) -> Int { @cars.count(car => car.award is not none) }
 
 // Whether the limits allow one more car of this version.
 pub spec fn BuildList.can_build(self, version: Str) -> Bool {
@@ -106,6 +112,8 @@ pub spec fn has_option(factory: Factory, car: Car, option: Str) -> Bool {
 }
 
 pub fn BuildList.new(take factory: Factory) -> BuildList {
+  proved require factory.limits_every_option()
+
   BuildList { options_left: factory.limits, factory }
 }
 
@@ -124,6 +132,7 @@ pub fn BuildList.used_up_options(self) -> List<Text> {
 
 // One of this version's options that has run out, or none if the version can be built.
 pub fn BuildList.shortage(self, version: Str) -> read Text? {
+  proved require @factory.versions.has(version)
   claim (result is none) == @can_build(version)
 
   @factory.versions[version].first_where(option => @options_left[option] == 0)
@@ -139,7 +148,8 @@ pub fn BuildList.has_free_car(self) -> Bool {
 pub fn BuildList.free_car_for(self, dealer: Size) -> Size? {
   claim (result is not none) == @has_car_for(dealer)
   claim if result is some(at) {
-    at == @cars.size or (at < @cars.size and is_free_for(@cars[at], dealer))
+    at < @factory.production
+      and (at == @cars.size or (at < @cars.size and is_free_for(@cars[at], dealer)))
   }
 
   for at in @returned {
@@ -152,13 +162,14 @@ pub fn BuildList.free_car_for(self, dealer: Size) -> Size? {
 // Awards the car that `free_car_for` named.
 pub fn BuildList.assign(edit self, at: Size, take award: Award) {
   require at < @factory.production, at == @cars.size or @cars[at].award is none
-  require @shortage(award.version) is none
+  proved require @factory.versions.has(award.version) and @can_build(award.version)
   proved require at == @cars.size
     or (at < @cars.size and is_free_for(@cars[at], award.request.dealer))
 
   claim identical(@factory, old @factory)
   claim @cars.size == max(old @cars.size, at + 1) and @cars[at].award == old award
   claim every other, car in old @cars { other == at or @cars[other] == car }
+  claim @award_count() == (old self).award_count() + 1
 
   claim every other, car in old @cars { @cars[other].declined == car.declined }
   claim at < old @cars.size or @cars[at].declined.is_empty()
@@ -193,6 +204,7 @@ pub fn BuildList.assign(edit self, at: Size, take award: Award) {
 
 // Takes back an awarded car, and releases its options.
 pub fn BuildList.take_back(edit self, at: Size) {
+  proved require at < @cars.size and @cars[at].award is not none
   claim identical(@factory, old @factory)
   claim @cars.size == old @cars.size and @cars[at].award is none
   claim (old @cars)[at].award is some(award)

@@ -22,6 +22,7 @@ pub fn Line.new(standings: [Standing]) -> Line {
 
 pub fn Line.take_neediest(edit self) -> Standing? {
   claim (result is none) == ((old self).waiting().size == 0)
+  claim @waiting().size == max((old self).waiting().size - 1, 0)
   claim if result is some(neediest) {
     (old self).waiting().has(neediest) and is_minimum(neediest, (old self).waiting(), comes_before)
   }

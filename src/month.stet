@@ -67,6 +67,7 @@ pub fn Month.from_json(source: [u8]) -> Month { json.decode_strict<Month>(source
 // Fails with the first mistake that it finds.
 pub fn Month.validate(self) {
   claim succeeds == @is_valid()
+  claim if succeeds { @dealers.size <= u32.max_value() }  // A Set holds no more names than this.
 
   @factory.validate()
   var names = Set<Text>(), order_ids = Set<Text>()
@@ -79,6 +80,7 @@ pub fn Month.validate(self) {
       order_ids.has(id) == any one in @dealers[..at] { has_order(one.orders, id) }
     }
 
+    invariant names.size == at
     invariant are_distinct(@dealers[..at])
     invariant every one in @dealers[..at] { @is_valid_dealer(one) }
 
@@ -136,7 +138,7 @@ fn Month.total_sold(self) -> i128 {
 
 // All the dealers' sales, over all the days on which they had something to sell.
 fn Month.average_rate(self) -> Rate {
-  proved require @is_valid()
+  proved require @is_valid() and @dealers.size <= u32.max_value()
   claim @is_average_rate(result)
 
   days = @dealers.sum(dealer => Int(@period_days) - dealer.days_out_of_stock)
@@ -147,7 +149,7 @@ fn Month.average_rate(self) -> Rate {
 // Where each dealer of a valid month stands before any award. A dealer that never had anything to
 // sell is taken to sell at the average rate.
 pub fn Month.standings(self) -> List<Standing> {
-  proved require @is_valid()
+  proved require @is_valid() and @dealers.size <= u32.max_value()
   claim result.size == @dealers.size
   claim every at, dealer in @dealers {
     result[at].dealer == at and result[at].cars == dealer.in_stock + dealer.in_transit

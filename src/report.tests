@@ -55,3 +55,13 @@ test "a declined car that nobody takes is reported, but isn't built" {
       1  declined by A as Eco
     """)
 }
+
+test "the largest numbers that a month can hold are allocated and printed" {
+  most = u32.max_value()
+  dealer =
+    dealer_named("A", sold: most, in_stock: most, in_transit: most, choices: [wants(1, "Top")])
+  var plan = month_of(factory(most, hybrid: most, red: most), [dealer])
+  plan.period_days = u16.max_value()
+  expect reasons(allocation.allocate(plan))
+    == ["lowest supply, 131070.0 days (8,589,934,590 cars, 4,294,967,295 sold in 65,535 days)"]
+}
