@@ -83,6 +83,9 @@ These hold of every allocation that the library returns, and after any declines:
 - No showroom car passes over a dealer with fewer days of supply that could have taken one, and the
   same holds among orders. Nor does an award pass over anything higher on the dealer's own list that
   was still open and could be built.
+- An award records its dealer's cars and rate as they were just before it. Each shortage that it
+  names was used up then, and ruled out something higher that the dealer still wanted. Every such
+  higher order or choice is accounted for by one of them.
 - No dealer gets more than it asked for, another version, or a car for an unverified order.
 - A dealer can decline any of its own showroom cars, and no other. That car never returns to it, and
   no other award changes. A refused decline changes nothing.
@@ -95,7 +98,7 @@ These hold of every allocation that the library returns, and after any declines:
 - Reading the files, and which mistake is named.
 - The tie-breaks.
 - Which free car is offered first.
-- The explanations, and everything that's printed.
+- Why an order waits, and everything that's printed.
 
 The library is also compared with a slow model on 2,000 random months, and the built command is
 checked at the size above. [NOTES.md](NOTES.md) has the decisions that the spec left open.

@@ -50,6 +50,7 @@ pub fn allocate(plan: Month) -> Allocation {
   claim succeeds == plan.is_valid()
   claim never panics
   claim terminates
+  claim never uses BuildList.assign except [Allocation.give]
   claim if succeeds {
     identical(result.list.factory, plan.factory) and result.dealers == plan.dealers
   }
@@ -89,6 +90,7 @@ pub fn allocate(plan: Month) -> Allocation {
 pub fn Allocation.decline(edit self, car_number: Int, dealer_name: Str) {
   claim never panics
   claim terminates
+  claim never uses BuildList.assign except [Allocation.give]
   claim if fails { identical(self, old self) }
   claim if (old self).puts_orders_first() { @puts_orders_first() }
   claim identical(@list.factory, old @list.factory) and @dealers == old @dealers
@@ -197,6 +199,8 @@ fn Allocation.give(edit self, at: Size, award: Award) {
     or (at < @list.cars.size and is_free_for(@list.cars[at], award.request.dealer))
   proved require asked_version(@dealers, award.request) == award.version
 
+  proved require @is_explained_truly(award)
+
   // No needier dealer could have had a car, and this one couldn't have had a higher choice.
   proved require every other: Request {
     if other.purpose == award.request.purpose and @can_award(other) {
@@ -206,6 +210,7 @@ fn Allocation.give(edit self, at: Size, award: Award) {
   }
 
   claim @only_adds_to(old self)
+  claim @list.cars[at].award == award
   claim @list.award_count() == (old @list).award_count() + 1
   claim every dealer, standing in old @standings {
     dealer == award.request.dealer or @standings[dealer] == standing
@@ -230,6 +235,7 @@ fn Allocation.best_offer(self, dealer: Size, purpose: Purpose) -> Award? {
       and award.request.purpose == purpose
       and asked_version(@dealers, award.request) == award.version
       and @can_fill(award.request)
+      and @is_explained_truly(award)
   }
 
   claim every other: Request {
@@ -240,6 +246,8 @@ fn Allocation.best_offer(self, dealer: Size, purpose: Purpose) -> Award? {
 
   var shortages = List<Text>()
   for position in 0..@request_count(dealer, purpose) {
+    invariant @are_shortages_above(Request { dealer, purpose, position }, shortages)
+
     request = Request { dealer, purpose, position }
     if not @is_open(request) { continue }
     version = @version_of(request)

@@ -134,3 +134,16 @@ test "a decline leaves open the dealer's other versions, and other dealers' choi
   allocation.decline(2, "A")
   expect allocation.summary() == "B Sport, nobody"
 }
+
+test "a car that's offered again is explained by how things stand then" {
+  var allocation = allocate(month_of(factory(3, hybrid: 1, red: 1), [
+    dealer_named("A", choices: [wants(1, "Sport")]),
+    dealer_named("B", in_stock: 1, choices: [wants(2, "Eco"), wants(1, "Top"), wants(9, "Base")]),
+  ]))
+  expect allocation.summary() == "A Sport, B Eco, B Base"
+  allocation.decline(1, "A")
+  expect allocation.list.cars[0].award is some(award)
+    and award.standing.cars == 3
+    and award.shortages == ["hybrid"]
+  expect allocation.list.cars[0].declined.map(earlier => earlier.standing.cars) == [0]
+}

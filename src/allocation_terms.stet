@@ -40,10 +40,14 @@ spec fn is_choice_of_same(dealers: [Dealer], request: Request, award: Award) -> 
     and asked_version(dealers, request) == award.version
 }
 
-// Whether a request wants another car, of a version that the limits allow.
-spec fn Allocation.can_fill(self, request: Request) -> Bool {
+spec fn Allocation.wants_another(self, request: Request) -> Bool {
   @list.cars.count(car => fills(car, request)) < asked_quantity(@dealers, request)
     and not @withdrawn.has(request)
+}
+
+// Whether a request wants another car, of a version that the limits allow.
+spec fn Allocation.can_fill(self, request: Request) -> Bool {
+  @wants_another(request)
     and asked_version(@dealers, request) is some(version)
     and @list.can_build(version)
 }
@@ -51,6 +55,35 @@ spec fn Allocation.can_fill(self, request: Request) -> Bool {
 // Whether a request could be awarded a car right now.
 spec fn Allocation.can_award(self, request: Request) -> Bool {
   @can_fill(request) and @list.has_car_for(request.dealer)
+}
+
+// Whether an award's figures and shortages say how things stand right now.
+spec fn Allocation.is_explained_truly(self, award: Award) -> Bool {
+  @standings.get(award.request.dealer) == award.standing
+    and @are_shortages_above(award.request, award.shortages)
+}
+
+// Each of these options rules out something that the dealer listed higher and still wants, and
+// each such thing is ruled out by one of them.
+spec fn Allocation.are_shortages_above(self, request: Request, shortages: [Text]) -> Bool {
+  (every option in shortages {
+    any higher: Request { is_above(higher, request) and @is_held_up_by(higher, option) }
+  })
+    and every higher: Request {
+      if is_above(higher, request) and @wants_another(higher) {
+        any option in shortages { @is_held_up_by(higher, option) }
+      }
+    }
+}
+
+spec fn is_above(a: Request, b: Request) -> Bool {
+  a.dealer == b.dealer and a.purpose == b.purpose and a.position < b.position
+}
+
+spec fn Allocation.is_held_up_by(self, request: Request, option: Str) -> Bool {
+  @wants_another(request)
+    and asked_version(@dealers, request) is some(version)
+    and @list.is_ruled_out_by(version, option)
 }
 
 spec fn is_for_customer(car: Car) -> Bool {

@@ -69,6 +69,13 @@ pub spec fn BuildList.can_build(self, version: Str) -> Bool {
   }
 }
 
+// Whether this version has this option, and the cars on the list have used it all.
+pub spec fn BuildList.is_ruled_out_by(self, version: Str, option: Str) -> Bool {
+  needs_option(@factory, version, option)
+    and @factory.limits.get(option) is some(limit)
+    and @cars.count(car => has_option(@factory, car, option)) >= limit
+}
+
 // Whether there's a free car that this dealer hasn't declined.
 pub spec fn BuildList.has_car_for(self, dealer: Int) -> Bool {
   @cars.size < @factory.production or any car in @cars { is_free_for(car, dealer) }
@@ -134,6 +141,7 @@ pub fn BuildList.used_up_options(self) -> List<Text> {
 pub fn BuildList.shortage(self, version: Str) -> read Text? {
   proved require @factory.versions.has(version)
   claim (result is none) == @can_build(version)
+  claim if result is some(option) { @is_ruled_out_by(version, option) }
 
   @factory.versions[version].first_where(option => @options_left[option] == 0)
 }
