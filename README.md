@@ -64,7 +64,8 @@ pub fn list_after_a_decline(month_json: Str) -> Text {
 ```
 
 A `Month` is plain data that you can also build yourself. `outcome.list.cars` has each car's award,
-with the figures behind it, and `report.explain` puts one into words. `allocate` fails with a
+with the figures behind it, and `report.explain` puts one into words.
+`outcome.why_waiting` says why an order has no car. `allocate` fails with a
 `month.Mistake`, and `decline` with an `allocation.Refusal`. The library does no input or output.
 
 ## What's proved
@@ -76,6 +77,8 @@ These hold of every allocation that the library returns, and after any declines:
 
 - The list has no more cars than are produced, and no more of an option than its limit.
 - A verified order waits only if other customers' cars use up the production, or one of its options.
+- An order is called waiting exactly when it has no car. The reason given is real: it isn't
+  verified, or customers' cars alone use up the production, or the option of its that's named.
 - A dealer that had something to sell on any day is ranked by its sales over just those days. More
   days out of stock never make that rate lower.
 - A dealer that had nothing to sell on any day is ranked by all the sales, over all the days with
@@ -98,7 +101,7 @@ These hold of every allocation that the library returns, and after any declines:
 - Reading the files, and which mistake is named.
 - The tie-breaks.
 - Which free car is offered first.
-- Why an order waits, and everything that's printed.
+- Everything that's printed.
 
 The library is also compared with a slow model on 2,000 random months, and the built command is
 checked at the size above. [NOTES.md](NOTES.md) has the decisions that the spec left open.

@@ -5,7 +5,7 @@ import ./build_list {
   Award, BuildList, Car, Purpose, Request, fills, has_option, is_free_for, needs_option,
 }
 import ./line { Line }
-import ./month { Dealer, Month }
+import ./month { Dealer, Month, Order }
 import ./supply { Standing }
 
 pub type Allocation {
@@ -36,6 +36,11 @@ pub type Allocation {
       and @standings[at].cars
         == dealer.in_stock + dealer.in_transit + @list.cars.count(car => goes_to(car, at))
   }
+  // These only hold once the orders are filled. `allocate` makes them true, and they stay true.
+  claim every pub method {
+    (@puts_orders_first() or not (old self).puts_orders_first())
+      and (@knows_what_orders_used() or not (old self).knows_what_orders_used())
+  }
 
 // Why a car can't be declined.
 pub table Refusal | message: Str {
@@ -43,6 +48,9 @@ pub table Refusal | message: Str {
   not_theirs      | "it isn't awarded to that dealer"
   customers_car   | "it fills a customer's order"
 }
+
+// Why a customer's order has no car.
+pub type Wait = unverified | orders_took_option(Text) | orders_took_production
 
 // Fills the verified orders, and then shares what's left among the showrooms. It fails with a
 // `month.Mistake` if the month isn't valid.
@@ -55,7 +63,9 @@ pub fn allocate(plan: Month) -> Allocation {
     identical(result.list.factory, plan.factory) and result.dealers == plan.dealers
   }
 
-  claim if succeeds { result.puts_orders_first() }
+  claim if succeeds {
+    result.puts_orders_first() and result.knows_what_orders_used()
+  }
 
   // Nothing starts out closed or declined, and it stops only when no request can be awarded a car.
   claim if succeeds {
@@ -92,7 +102,6 @@ pub fn Allocation.decline(edit self, car_number: Int, dealer_name: Str) {
   claim terminates
   claim never uses BuildList.assign except [Allocation.give]
   claim if fails { identical(self, old self) }
-  claim if (old self).puts_orders_first() { @puts_orders_first() }
   claim identical(@list.factory, old @list.factory) and @dealers == old @dealers
   claim every at, standing in old @standings { has_same_rate(@standings[at], standing) }
 
@@ -163,10 +172,32 @@ pub fn Allocation.decline(edit self, car_number: Int, dealer_name: Str) {
   @share(:showroom)
 }
 
+// Why a dealer's order has no car, or none if it has one. Both are given by position, from 0.
+pub fn Allocation.why_waiting(self, dealer: Size, position: Size) -> Wait? {
+  require dealer < @dealers.size, position < @dealers[dealer].orders.size
+  claim never panics
+  claim (result is none)
+    == any car in @list.cars { fills(car, Request { dealer, purpose: :customer, position }) }
+
+  // Both conditions hold of every allocation that a caller can have.
+  claim if @puts_orders_first() and @knows_what_orders_used() and result is some(wait) {
+    is_real_reason(@list, @dealers[dealer].orders[position], wait)
+  }
+
+  if @list.awarded_for(Request { dealer, purpose: :customer, position }) > 0 { return none }
+  order = @dealers[dealer].orders[position]
+  if not order.verified { return :unverified }
+  options = @list.factory.versions[order.version]
+  option =
+    options.first_where(one => @used_up_by_orders.has(one)) else return :orders_took_production
+  :orders_took_option(option)
+}
+
 // Awards cars for one purpose, until no dealer can take another.
 fn Allocation.share(edit self, purpose: Purpose) {
   claim every request: Request { request.purpose != purpose or not @can_award(request) }
   claim @only_adds_to(old self)
+  claim if purpose is :showroom { @keeps_orders_of(old self) }
   claim if purpose is :customer and (old self).has_only_orders() { @has_only_orders() }
 
   var queue = Line(@standings)
@@ -216,6 +247,7 @@ fn Allocation.give(edit self, at: Size, award: Award) {
     dealer == award.request.dealer or @standings[dealer] == standing
   }
 
+  claim if award.request.purpose is :showroom { @keeps_orders_of(old self) }
   claim if award.request.purpose is :customer and (old self).has_only_orders() {
     @has_only_orders()
   }

@@ -66,6 +66,16 @@ test "an order that isn't verified gets no car" {
   expect allocate(month_of(factory(9), [dealer_named("A", orders: orders)])).summary() == "A Eco"
 }
 
+test "an order still waits for the same reason after a showroom car is declined" {
+  orders = [ordered("1", "Sport"), ordered("2", "Top"), ordered("3", "Base", verified: false)]
+  dealer = dealer_named("A", orders: orders, choices: [wants(1, "Eco")])
+  var allocation = allocate(month_of(factory(2, hybrid: 1, red: 1), [dealer]))
+  if each(false, true) { allocation.decline(2, "A") }
+  expect allocation.why_waiting(0, 0) is none
+  expect allocation.why_waiting(0, 1) == :orders_took_option("red")
+  expect allocation.why_waiting(0, 2) == :unverified
+}
+
 test "at a launch, the dealers take turns" {
   dealers = ["A", "B"].map(name => dealer_named(name, sold: 0, days_out_of_stock: 30, choices: [
     wants(9, "Eco"),

@@ -139,6 +139,31 @@ pub spec fn Allocation.puts_orders_first(self) -> Bool {
   }
 }
 
+// Whether `used_up_by_orders` has exactly the options that customers' cars alone use up.
+pub spec fn Allocation.knows_what_orders_used(self) -> Bool {
+  every option, limit in @list.factory.limits {
+    @used_up_by_orders.has(option) == (used_by_orders(@list, option) >= limit)
+  }
+}
+
+spec fn Allocation.keeps_orders_of(self, before: Allocation) -> Bool {
+  @used_up_by_orders == before.used_up_by_orders and every option, _ in @list.factory.limits {
+    used_by_orders(@list, option) == used_by_orders(before.list, option)
+  }
+}
+
+// Whether this is what stands in an order's way, and would even with every showroom car removed.
+spec fn is_real_reason(list: BuildList, order: Order, wait: Wait) -> Bool {
+  match wait {
+    :unverified => not order.verified
+    :orders_took_option(option) => order.verified
+      and needs_option(list.factory, order.version, option)
+      and list.factory.limits.get(option) == used_by_orders(list, option)
+    :orders_took_production =>
+      order.verified and list.cars.count(car => is_for_customer(car)) == list.factory.production
+  }
+}
+
 // What any run of awards preserves. They change no earlier award, decline or selling rate, never
 // make room for another award, and never put a showroom ahead of an order.
 spec fn Allocation.only_adds_to(self, before: Allocation) -> Bool {

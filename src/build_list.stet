@@ -134,6 +134,10 @@ pub fn BuildList.awarded_for(self, request: Request) -> Size {
 pub fn BuildList.left_of(self, option: Str) -> u32 { @options_left[option] }
 
 pub fn BuildList.used_up_options(self) -> List<Text> {
+  claim every option, limit in @factory.limits {
+    result.has(option) == (@cars.count(car => has_option(@factory, car, option)) == limit)
+  }
+
   @options_left.keys().filter(option => @left_of(option) == 0)
 }
 

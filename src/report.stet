@@ -1,9 +1,9 @@
 // Puts an allocation into words: the build list, the reason for each award, and what's left over.
 import csv
 import unicode { Align }
-import ./allocation { Allocation }
+import ./allocation { Allocation, Wait }
 import ./build_list { Car, Purpose, Request }
-import ./month { Dealer, Order }
+import ./month { Dealer }
 import ./supply { Days, Standing }
 
 // Why a car went to its dealer in its version, and who declined it before that.
@@ -79,21 +79,20 @@ fn waiting_order_rows(outcome: Allocation) -> Rows {
   var rows: Rows = [["Order", "Dealer", "Version", "Why"]]
   for at, dealer in outcome.dealers {
     for position, order in dealer.orders {
-      request = Request { dealer: at, purpose: :customer, position }
-      if outcome.list.awarded_for(request) > 0 { continue }
-      rows.push([order.id, dealer.name, order.version, explain_wait(outcome, order)])
+      wait = outcome.why_waiting(at, position) else continue
+      rows.push([order.id, dealer.name, order.version, explain_wait(wait)])
     }
   }
 
   rows
 }
 
-fn explain_wait(outcome: Allocation, order: Order) -> Text {
-  if not order.verified { return "not verified" }
-  options = outcome.list.factory.versions[order.version]
-  option = options.first_where(one => outcome.used_up_by_orders.has(one))
-    else return "other orders took all the production"
-  "no {option} left after other orders"
+fn explain_wait(wait: Wait) -> Text {
+  match wait {
+    :unverified => "not verified"
+    :orders_took_option(option) => "no {option} left after other orders"
+    :orders_took_production => "other orders took all the production"
+  }
 }
 
 fn dealer_rows(outcome: Allocation) -> Rows {
