@@ -26,6 +26,10 @@
 - A dealer with no cars has no days of supply, even if it sold nothing. With a car and a rate of
   zero, its supply is unlimited, so it comes last.
 - An unverified order gets no car, even if production is left over. It's reported as waiting.
+- A waiting order gets one reason: that it isn't verified, or else the first of its version's options
+  that ran out before any showroom had a car, or else production. A limit of 0 isn't blamed on orders.
+- An award names one used-up option, the first that the version lists, for each higher order or
+  choice that's still wanted. It says nothing of those that are filled, declined or unverified.
 - A dealer that declines a car is offered no more of that version for its showroom that month. It
   keeps those that it already has, and the declined car stops counting toward its supply.
 - A declined car keeps its number. Declined cars are offered before unused production, longest

@@ -50,7 +50,12 @@ pub table Refusal | message: Str {
 }
 
 // Why a customer's order has no car.
-pub type Wait = unverified | orders_took_option(Text) | orders_took_production
+pub type Wait =
+  | unverified
+  | option_unavailable(Text)  // its limit is 0
+  | orders_took_option(Text)
+  | no_production
+  | orders_took_production
 
 // Fills the verified orders, and then shares what's left among the showrooms. It fails with a
 // `month.Mistake` if the month isn't valid.
@@ -188,9 +193,12 @@ pub fn Allocation.why_waiting(self, dealer: Size, position: Size) -> Wait? {
   order = @dealers[dealer].orders[position]
   if not order.verified { return :unverified }
   options = @list.factory.versions[order.version]
-  option =
-    options.first_where(one => @used_up_by_orders.has(one)) else return :orders_took_production
-  :orders_took_option(option)
+  match options.first_where(one => @used_up_by_orders.has(one)) {
+    some(option) if @list.factory.limits[option] == 0 => :option_unavailable(option)
+    some(option) => :orders_took_option(option)
+    none if @list.factory.production == 0 => :no_production
+    none => :orders_took_production
+  }
 }
 
 // Awards cars for one purpose, until no dealer can take another.

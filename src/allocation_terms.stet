@@ -153,14 +153,18 @@ spec fn Allocation.keeps_orders_of(self, before: Allocation) -> Bool {
 }
 
 // Whether this is what stands in an order's way, and would even with every showroom car removed.
+// Other orders are only blamed if they took something.
 spec fn is_real_reason(list: BuildList, order: Order, wait: Wait) -> Bool {
-  match wait {
-    :unverified => not order.verified
-    :orders_took_option(option) => order.verified
-      and needs_option(list.factory, order.version, option)
-      and list.factory.limits.get(option) == used_by_orders(list, option)
+  order.verified == (wait is not :unverified) and match wait {
+    :unverified => true
+    :option_unavailable(option) =>
+      needs_option(list.factory, order.version, option) and list.factory.limits.get(option) == 0
+    :orders_took_option(option) => needs_option(list.factory, order.version, option)
+      and list.factory.limits.get(option) is some(limit)
+      and 0 < limit <= used_by_orders(list, option)
+    :no_production => list.factory.production == 0
     :orders_took_production =>
-      order.verified and list.cars.count(car => is_for_customer(car)) == list.factory.production
+      0 < list.factory.production <= list.cars.count(car => is_for_customer(car))
   }
 }
 

@@ -90,7 +90,9 @@ fn waiting_order_rows(outcome: Allocation) -> Rows {
 fn explain_wait(wait: Wait) -> Text {
   match wait {
     :unverified => "not verified"
+    :option_unavailable(option) => "the factory has no {option} this month"
     :orders_took_option(option) => "no {option} left after other orders"
+    :no_production => "the factory builds no cars this month"
     :orders_took_production => "other orders took all the production"
   }
 }

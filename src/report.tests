@@ -1,3 +1,4 @@
+import ./month
 import ./samples { dealer_named, factory, month_of, ordered, wants }
 
 fn reasons(outcome: Allocation) -> List<Text> {
@@ -40,6 +41,16 @@ test "a waiting order blames the option that orders used up, and not one that sh
   )[1..].map(row => row[3]) == ["no red left after other orders", "not verified"]
   expect waiting_order_rows(allocation.allocate(month_of(factory(1), dealers)))[1][3]
     == "other orders took all the production"
+}
+
+fn why_sole_order_waits(take plant: month.Factory) -> Text {
+  dealer = dealer_named("A", orders: [ordered("1", "Sport")])
+  waiting_order_rows(allocation.allocate(month_of(plant, [dealer])))[1][3]
+}
+
+test "other orders aren't blamed for what the factory never had" {
+  expect why_sole_order_waits(factory(9, red: 0)) == "the factory has no red this month"
+  expect why_sole_order_waits(factory(0)) == "the factory builds no cars this month"
 }
 
 test "a declined car that nobody takes is reported, but isn't built" {
