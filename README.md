@@ -90,6 +90,7 @@ These hold of every allocation that the library returns, and after any declines:
 - An award records its dealer's cars and rate as they were just before it. Each shortage that it
   names was used up then, and ruled out something higher that the dealer still wanted. Every such
   higher order or choice is accounted for by one of them.
+- The days of supply that are shown are those cars over that rate, to the nearest tenth.
 - No dealer gets more than it asked for, another version, or a car for an unverified order.
 - A dealer can decline any of its own showroom cars, and no other. That car never returns to it, and
   no other award changes. A refused decline changes nothing.

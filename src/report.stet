@@ -4,7 +4,7 @@ import unicode { Align }
 import ./allocation { Allocation, Wait }
 import ./build_list { Car, Purpose, Request }
 import ./month { Dealer }
-import ./supply { Days, Standing }
+import ./supply { Standing }
 
 // Why a car went to its dealer in its version, and who declined it before that.
 pub fn explain(outcome: Allocation, car: Car) -> Text {
@@ -29,7 +29,7 @@ pub fn explain(outcome: Allocation, car: Car) -> Text {
 }
 
 fn explain_supply(standing: Standing) -> Text {
-  days = format_days(standing.days_of_supply())
+  days = format_days(standing)
   "lowest supply, {days} days ({standing.cars.with_noun("car")}, {describe_rate(standing)})"
 }
 
@@ -39,9 +39,8 @@ fn describe_rate(standing: Standing) -> Text {
   if standing.rate.sold == 0 { "no sales anywhere yet" } else { "the dealers' average of {sales}" }
 }
 
-fn format_days(days: Days) -> Text {
-  if days.denominator == 0 { return "unlimited" }
-  tenths = (days.numerator * 10 + days.denominator / 2) / days.denominator
+fn format_days(standing: Standing) -> Text {
+  tenths = standing.tenths_of_days() else return "unlimited"
   "{tenths / 10}.{tenths % 10}"
 }
 
@@ -109,7 +108,7 @@ fn dealer_rows(outcome: Allocation) -> Rows {
   for at, dealer in outcome.dealers {
     for_orders = awards.get((at, :customer)) else 0
     for_showroom = awards.get((at, :showroom)) else 0
-    days = format_days(outcome.standings[at].days_of_supply())
+    days = format_days(outcome.standings[at])
     rows.push([dealer.name, "{for_orders}", "{for_showroom}", days])
   }
 

@@ -55,6 +55,22 @@ pub fn Standing.days_of_supply(self) -> Days {
   Days { numerator: i128(@cars) * @rate.days, denominator: @rate.sold }
 }
 
+// The days of supply to the nearest tenth, for printing, or none if the cars will last forever.
+pub fn Standing.tenths_of_days(self) -> i128? {
+  claim never panics
+  claim (result is none) == (@cars > 0 and @rate.sold == 0)
+  claim if @cars == 0 { result == 0 }
+
+  // It's within half a tenth of the cars divided by the rate.
+  claim if result is some(tenths) {
+    (2 * tenths - 1) * @rate.sold <= 20 * @cars * @rate.days <= (2 * tenths + 1) * @rate.sold
+  }
+
+  days = @days_of_supply()
+  if days.denominator == 0 { return none }
+  (days.numerator * 10 + days.denominator / 2) / days.denominator
+}
+
 pub fn Days.is_less_than(self, other: Days) -> Bool {
   @numerator * other.denominator < other.numerator * @denominator
 }

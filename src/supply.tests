@@ -8,6 +8,13 @@ test "a rate counts only the days with something to sell" {
   expect selling_rate(0, 60, 60) is none
 }
 
+test "days of supply are rounded to the nearest tenth, and up from a half" {
+  expect standing(1, 3, 1).tenths_of_days() == 3
+  expect standing(1, 4, 1).tenths_of_days() == 3
+  expect standing(0, 0, 30).tenths_of_days() == 0
+  expect standing(1, 0, 30).tenths_of_days() is none
+}
+
 test "a fast seller with more cars can be needier than a slow one" {
   expect comes_before(standing(10, 30, 30), standing(2, 3, 30))
 }
