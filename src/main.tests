@@ -46,6 +46,24 @@ test "a mistake in a file is named, and no list is printed" with scenarios {
   })
 }
 
+test "a decline that can't be read isn't skipped, even after a good one" with scenarios {
+  with_demo(() => {
+    write_file("bad.csv", "car,dealer\n4,Ashby\nfive,Ashby\n")
+    expect run_command("march.json --declines bad.csv")
+      == refused("bad.csv: car: must be a whole number, on line 3")
+    write_file("bad.csv", "")
+    expect run_command("march.json --declines bad.csv")
+      == refused("bad.csv: car: there's no column with this name, on line 1")
+  })
+}
+
+test "a wrong argument exits with 2, and prints no list" with scenarios {
+  with_demo(() => {
+    outcome = run_command(each("--csv", "march.json --decline declines.csv"))
+    expect outcome.exit_code == 2 and outcome.stdout == ""
+  })
+}
+
 test "a missing file of declines isn't taken for an empty one" with scenarios {
   with_demo(() => {
     expect run_command("march.json --declines x")
