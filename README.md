@@ -64,9 +64,9 @@ pub fn list_after_a_decline(month_json: Str) -> Text {
 ```
 
 A `Month` is plain data that you can also build yourself. `outcome.list.cars` has each car's award,
-with the figures behind it, and `report.explain` puts one into words.
-`outcome.why_waiting` says why an order has no car. `allocate` fails with a
-`month.Mistake`, and `decline` with an `allocation.Refusal`. The library does no input or output.
+with the figures behind it, and `report.explain` puts one into words. `outcome.why_waiting` says
+why an order has no car. `allocate` fails with a `month.Mistake`, and `decline` with an
+`allocation.Refusal`. The library does no input or output.
 
 ## What's proved
 
@@ -90,20 +90,30 @@ These hold of every allocation that the library returns, and after any declines:
 - An award records its dealer's cars and rate as they were just before it. Each shortage that it
   names was used up then, and ruled out something higher that the dealer still wanted. Every such
   higher order or choice is accounted for by one of them.
-- The days of supply that are shown are those cars over that rate, to the nearest tenth.
+- The days of supply that are worked out for printing are cars over rate, to the nearest tenth.
 - No dealer gets more than it asked for, another version, or a car for an unverified order.
 - A dealer can decline any of its own showroom cars, and no other. That car never returns to it, and
   no other award changes. A refused decline changes nothing.
-- A decline closes that dealer's showroom choices of that version, and they get no more cars.
-  Nothing else ever closes a choice or an order, or keeps a free car from a dealer.
+- A decline closes that dealer's showroom choices of that version, and a closed choice gets no more
+  cars. Every other choice and verified order stays open until it's filled. A free car is only kept
+  from the dealers that declined it.
 - A car, new or declined, is left over only if no showroom can take it.
+
+The proofs start at a `Month` and the calls of `decline`, and stop at the `Allocation`'s data.
 
 ## What's only tested
 
-- Reading the files, and which mistake is named.
-- The tie-breaks.
-- Which free car is offered first.
-- Everything that's printed.
+- Reading the files, passing their declines on in order, and which mistake or refusal is named.
+- The tie-breaks, and which free car is offered first.
+- Which option is named, when more than one of a version's options has run out.
+- Putting the proved figures and reasons into words and tables, and that printing doesn't crash.
 
-The library is also compared with a slow model on 2,000 random months, and the built command is
-checked at the size above. [NOTES.md](NOTES.md) has the decisions that the spec left open.
+The library is also compared with a slow model on 2,000 random months, in every award and every word
+of the report, before and after each decline. The built command is checked at the size above.
+
+## What's checked at run time
+
+- The numbers in a month's file are checked against their ranges as it's read.
+- `why_waiting` panics if it's asked about an order that the month doesn't have.
+
+[NOTES.md](NOTES.md) has the decisions that the spec left open.
