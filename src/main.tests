@@ -64,6 +64,15 @@ test "a wrong argument exits with 2, and prints no list" with scenarios {
   })
 }
 
+test "a second file of declines is refused, so that the first can't be lost" with scenarios {
+  with_demo(() => {
+    write_file("later.csv", "car,dealer\n5,Ashby\n")
+    outcome = run_command("march.json --declines declines.csv --declines later.csv")
+    expect outcome.exit_code == 2 and outcome.stdout == ""
+    expect outcome.stderr.contains("--declines")
+  })
+}
+
 test "a missing file of declines isn't taken for an empty one" with scenarios {
   with_demo(() => {
     expect run_command("march.json --declines x")
