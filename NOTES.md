@@ -39,3 +39,4 @@
   of stock on every day. Names are compared exactly as they're spelled.
 - Counts of cars, and the total of all sales, are at most 4,294,967,295. A period is 1 to 65,535 days.
 - If any decline is refused, the command prints no list.
+- A second `--declines` is refused as a wrong argument.

@@ -41,7 +41,7 @@ including each order's `verified` and each choice's `quantity`.
 | `dealers[].orders` | customer orders, oldest first: each an `id`, a `version` and whether it's `verified` |
 | `dealers[].choices` | showroom choices, best first: each a `version` and the largest `quantity` wanted |
 
-Declines are a CSV file with the columns `car` and `dealer`. Nothing is saved, and the same files
+Declines are one CSV file with the columns `car` and `dealer`. Nothing is saved, and the same files
 always give the same list. So once a list is out, leave the month's file as it is, add each decline
 to the end of the CSV, and run the command again.
 

@@ -47,7 +47,8 @@ fn run(options: Options) {
 }
 
 fn main() -> u8 {
-  options = cli.read<Options>("allot") catch e { return cli.report(e) }
+  // By default a second --declines would replace the first, whose declines would be lost.
+  options = cli.read<Options>("allot", reject_repeats: true) catch e { return cli.report(e) }
   run(options) catch failure {
     return match failure {
       BadInput(bad) => io.report(1, "allot: {system.unquoted_line(bad.message)}")
