@@ -53,6 +53,12 @@ test "other orders aren't blamed for what the factory never had" {
   expect why_sole_order_waits(factory(0)) == "the factory builds no cars this month"
 }
 
+test "other orders aren't blamed for an order that couldn't have been built without them" {
+  dealer = dealer_named("A", orders: [ordered("1", "Eco"), ordered("2", "Top")])
+  outcome = allocation.allocate(month_of(factory(9, hybrid: 1, red: 0), [dealer]))
+  expect waiting_order_rows(outcome)[1][3] == "the factory has no red this month"
+}
+
 test "a declined car that nobody takes is reported, but isn't built" {
   var outcome =
     allocation.allocate(month_of(factory(1), [dealer_named("A", choices: [wants(1, "Eco")])]))
