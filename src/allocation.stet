@@ -5,7 +5,7 @@ import ./build_list {
   Award, BuildList, Car, Purpose, Request, fills, has_option, is_free_for, needs_option,
 }
 import ./line { Line }
-import ./month { Dealer, Month, Order }
+import ./month { Dealer, Factory, Month, Order }
 import ./supply { Standing }
 
 pub type Allocation {
@@ -187,6 +187,13 @@ pub fn Allocation.why_waiting(self, dealer: Size, position: Size) -> Wait? {
   // Both conditions hold of every allocation that a caller can have.
   claim if @puts_orders_first() and @knows_what_orders_used() and result is some(wait) {
     is_real_reason(@list, @dealers[dealer].orders[position], wait)
+  }
+
+  // Other orders are blamed only if this one would have had a car without them.
+  claim if @puts_orders_first() and @knows_what_orders_used() {
+    if result is some(:orders_took_option(_) | :orders_took_production) {
+      could_be_built_alone(@list.factory, @dealers[dealer].orders[position].version)
+    }
   }
 
   if @list.awarded_for(Request { dealer, purpose: :customer, position }) > 0 { return none }

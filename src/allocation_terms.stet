@@ -168,6 +168,13 @@ spec fn is_real_reason(list: BuildList, order: Order, wait: Wait) -> Bool {
   }
 }
 
+// Whether the factory could build one car of this version, if nobody else wanted anything.
+spec fn could_be_built_alone(factory: Factory, version: Str) -> Bool {
+  factory.production > 0 and every option, limit in factory.limits {
+    limit > 0 or not needs_option(factory, version, option)
+  }
+}
+
 // What any run of awards preserves. They change no earlier award, decline or selling rate, never
 // make room for another award, and never put a showroom ahead of an order.
 spec fn Allocation.only_adds_to(self, before: Allocation) -> Bool {

@@ -128,9 +128,12 @@ fn Model.reason_for(self, want: Want) -> Text {
 
 fn Model.reason_to_wait(self, order: month.Order) -> Text {
   if not order.verified { return "not verified" }
+  if @lacking(order.version, []).first() is some(option) {
+    return "the factory has no {option} this month"
+  }
+
   for_orders = @cars.filter(car => car?.is_order == true)
   if @lacking(order.version, for_orders).first() is some(option) {
-    if @used(option, for_orders) == 0 { return "the factory has no {option} this month" }
     return "no {option} left after other orders"
   }
 
