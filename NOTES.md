@@ -27,7 +27,7 @@
   zero, its supply is unlimited, so it comes last.
 - An unverified order gets no car, even if production is left over. It's reported as waiting.
 - A waiting order gets one reason: that it isn't verified, or else the first of its version's options
-  that ran out before any showroom had a car, or else production. A limit of 0 isn't blamed on orders.
+  with a limit of 0, or else the first that orders used up, or else production.
 - An award names one used-up option, the first that the version lists, for each higher order or
   choice that's still wanted. It says nothing of those that are filled, declined or unverified.
 - A dealer that declines a car is offered no more of that version for its showroom that month. It

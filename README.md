@@ -79,7 +79,7 @@ These hold of every allocation that the library returns, and after any declines:
 - A verified order waits only if other customers' cars use up the production, or one of its options.
 - An order is called waiting exactly when it has no car. The reason given is real: it isn't
   verified, or the factory has none of the production or option that's named, or other customers'
-  cars alone use it all.
+  cars alone use it all. They're never blamed if the car couldn't have been built without them.
 - A dealer that had something to sell on any day is ranked by its sales over just those days. More
   days out of stock never make that rate lower.
 - A dealer that had nothing to sell on any day is ranked by all the sales, over all the days with

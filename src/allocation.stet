@@ -200,8 +200,11 @@ pub fn Allocation.why_waiting(self, dealer: Size, position: Size) -> Wait? {
   order = @dealers[dealer].orders[position]
   if not order.verified { return :unverified }
   options = @list.factory.versions[order.version]
+  if options.first_where(one => @list.factory.limits[one] == 0) is some(option) {
+    return :option_unavailable(option)
+  }
+
   match options.first_where(one => @used_up_by_orders.has(one)) {
-    some(option) if @list.factory.limits[option] == 0 => :option_unavailable(option)
     some(option) => :orders_took_option(option)
     none if @list.factory.production == 0 => :no_production
     none => :orders_took_production
