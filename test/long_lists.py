@@ -1,0 +1,45 @@
+#!/usr/bin/env python3
+"""Checks that the built program's time follows the size of a month, however long one list is."""
+import json
+import os
+import resource
+import subprocess
+
+ENTRIES, DEALERS = 40_000, 2_000
+FACTORY = {"production": 100_000, "versions": {"Base": []}}
+
+
+def cpu_seconds():
+    usage = resource.getrusage(resource.RUSAGE_CHILDREN)
+    return usage.ru_utime + usage.ru_stime
+
+
+def allocate(field, entries, dealer_count):
+    """Deals the entries out to the dealers, and returns the cars awarded and the time taken."""
+    figures = {"sold": 10, "days_out_of_stock": 0, "in_stock": 0, "in_transit": 0}
+    dealers = [
+        {"name": f"Dealer {n}", **figures, field: entries[n::dealer_count]}
+        for n in range(dealer_count)
+    ]
+    with open("month.json", "w") as file:
+        json.dump({"factory": FACTORY, "period_days": 30, "dealers": dealers}, file)
+    start = cpu_seconds()
+    output = subprocess.check_output([os.environ["PROGRAM"], "month.json", "--csv"])
+    return len(output.splitlines()) - 1, cpu_seconds() - start
+
+
+def check(title, field, entries, cars):
+    # Comparing two runs makes this independent of the machine's speed.
+    spread_cars, spread_time = allocate(field, entries, DEALERS)
+    single_cars, single_time = allocate(field, entries, 1)
+    assert spread_cars == single_cars == cars, f"{title}: {spread_cars} and {single_cars} cars"
+    assert single_time < 10 * spread_time + 0.5, (
+        f"{title}: {single_time:.2f} s at one dealer, but {spread_time:.2f} s among {DEALERS}"
+    )
+
+
+def order(n, version, verified=True):
+    return {"id": str(n), "version": version, "verified": verified}
+
+
+check("orders", "orders", [order(n, "Base") for n in range(ENTRIES)], ENTRIES)
