@@ -2,11 +2,16 @@
 """Checks that the built program's time follows the size of a month, however long one list is."""
 import json
 import os
+import random
 import resource
 import subprocess
 
-ENTRIES, DEALERS = 40_000, 2_000
-FACTORY = {"production": 100_000, "versions": {"Base": []}}
+ENTRIES, DEALERS, RED = 40_000, 2_000, 5_000
+FACTORY = {
+    "production": 100_000,
+    "limits": {"red": RED, "gold": 0},
+    "versions": {"Base": [], "Sport": ["red"], **{f"Gold {n}": ["gold"] for n in range(ENTRIES)}},
+}
 
 
 def cpu_seconds():
@@ -38,8 +43,27 @@ def check(title, field, entries, cars):
     )
 
 
-def order(n, version, verified=True):
-    return {"id": str(n), "version": version, "verified": verified}
+def order(n, version, is_wanted):
+    return {"id": str(n), "version": version, "verified": is_wanted}
 
 
-check("orders", "orders", [order(n, "Base") for n in range(ENTRIES)], ENTRIES)
+def choice(_, version, is_wanted):
+    return {"version": version, "quantity": int(is_wanted)}
+
+
+# Each reason for which a later award passes over an entry, with its version and whether it's wanted.
+KINDS = {
+    "filled": lambda n: ("Base", True),
+    "not wanted": lambda n: ("Base", False),
+    "runs out": lambda n: ("Sport", True),
+    "never built": lambda n: (f"Gold {n}", True),
+}
+
+rng = random.Random(1)
+for field, entry in [("orders", order), ("choices", choice)]:
+    for mix in [*([kind] for kind in KINDS), list(KINDS)]:
+        # At least half are filled, so that the others lie above many awards.
+        kinds = [rng.choice([rng.choice(mix), "filled"]) for _ in range(ENTRIES)]
+        entries = [entry(n, *KINDS[kind](n)) for n, kind in enumerate(kinds)]
+        cars = kinds.count("filled") + min(kinds.count("runs out"), RED)
+        check(f"{field} ({', '.join(mix)})", field, entries, cars)
