@@ -211,6 +211,9 @@ pub fn Allocation.why_waiting(self, dealer: Size, position: Size) -> Wait? {
   }
 }
 
+// How far down a dealer's list the awards have got, and what ruled out the wants above that.
+data Bookmark { position: Size = 0, shortages: List<Text> = [] }
+
 // Awards cars for one purpose, until no dealer can take another.
 fn Allocation.share(edit self, purpose: Purpose) {
   claim every request: Request { request.purpose != purpose or not @can_award(request) }
@@ -219,6 +222,7 @@ fn Allocation.share(edit self, purpose: Purpose) {
   claim if purpose is :customer and (old self).has_only_orders() { @has_only_orders() }
 
   var queue = Line(@standings)
+  var bookmarks = Map<Size, Bookmark>()  // by dealer, so that no award rereads a long list
   while @list.has_free_car() {
     decreases (@list.factory.production - @list.award_count(), queue.waiting().size)
 
@@ -230,13 +234,28 @@ fn Allocation.share(edit self, purpose: Purpose) {
       }
     }
 
+    invariant every dealer, bookmark in bookmarks { @is_true_bookmark(dealer, purpose, bookmark) }
+
     neediest = queue.take_neediest() else return
+    start = bookmarks.get(neediest.dealer) else Bookmark {}
 
     // Awards only use things up, so a dealer that can't take a car now needn't be asked again.
-    award = @best_offer(neediest.dealer, purpose) else continue
+    award = @best_offer(neediest.dealer, purpose, start) else continue
     car = @list.free_car_for(neediest.dealer) else continue
+    spec before = self
     @give(car, award)
+    proof bookmarks_stay_true(before, self, award.request)
     queue.rejoin(@standings[neediest.dealer])
+
+    // When an option runs out, it may become the shortage to name for what was passed over.
+    if @list.shortage(award.version) is none {
+      bookmarks[neediest.dealer] = Bookmark {
+        position: award.request.position,
+        shortages: award.shortages,
+      }
+    } else {
+      bookmarks.clear()
+    }
   }
 }
 
@@ -265,6 +284,7 @@ fn Allocation.give(edit self, at: Size, award: Award) {
     dealer == award.request.dealer or @standings[dealer] == standing
   }
 
+  claim @keeps_shortages_of(old self, award.request)
   claim if award.request.purpose is :showroom { @keeps_orders_of(old self) }
   claim if award.request.purpose is :customer and (old self).has_only_orders() {
     @has_only_orders()
@@ -278,8 +298,8 @@ fn Allocation.give(edit self, at: Size, award: Award) {
 }
 
 // The first of a dealer's orders or choices that it still wants and that can be built.
-fn Allocation.best_offer(self, dealer: Size, purpose: Purpose) -> Award? {
-  proved require dealer < @dealers.size
+fn Allocation.best_offer(self, dealer: Size, purpose: Purpose, start: Bookmark) -> Award? {
+  proved require dealer < @dealers.size and @is_true_bookmark(dealer, purpose, start)
   claim if result is some(award) {
     award.request.dealer == dealer
       and award.request.purpose == purpose
@@ -294,8 +314,8 @@ fn Allocation.best_offer(self, dealer: Size, purpose: Purpose) -> Award? {
     }
   }
 
-  var shortages = List<Text>()
-  for position in 0..@request_count(dealer, purpose) {
+  var shortages = start.shortages
+  for position in start.position..@request_count(dealer, purpose) {
     invariant @are_shortages_above(Request { dealer, purpose, position }, shortages)
 
     request = Request { dealer, purpose, position }

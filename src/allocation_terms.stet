@@ -76,6 +76,31 @@ spec fn Allocation.are_shortages_above(self, request: Request, shortages: [Text]
     }
 }
 
+spec fn Allocation.is_true_bookmark(self, dealer: Size, purpose: Purpose, mark: Bookmark) -> Bool {
+  @are_shortages_above(Request { dealer, purpose, position: mark.position }, mark.shortages)
+}
+
+// Whether every request but the one that was served still wants what it did, and is still held up.
+spec fn Allocation.keeps_shortages_of(self, before: Allocation, served: Request) -> Bool {
+  every other: Request {
+    other == served
+      or (@wants_another(other) == before.wants_another(other) and every option: Text {
+        if before.is_held_up_by(other, option) { @is_held_up_by(other, option) }
+      })
+  }
+}
+
+proof fn bookmarks_stay_true(before: Allocation, after: Allocation, served: Request) {
+  require after.keeps_shortages_of(before, served)
+  claim every request: Request {
+    every shortages: List<Text> {
+      if not is_above(served, request) and before.are_shortages_above(request, shortages) {
+        after.are_shortages_above(request, shortages)
+      }
+    }
+  }
+}
+
 spec fn is_above(a: Request, b: Request) -> Bool {
   a.dealer == b.dealer and a.purpose == b.purpose and a.position < b.position
 }
