@@ -1,8 +1,44 @@
 #!/bin/sh
-# Uses the library as another Stet project would.
+# Uses the library as another Stet project would, without trusting it or granting it anything. It
+# runs README.md's example, and each other call that README.md offers.
 set -eu
 library=$(cd "$(dirname "$0")/.." && pwd)
 
 stet new caller tool empty
 cd caller
 stet add "$library" maker/new_cars
+cp "$library/demo/march.json" "$library/demo/report.txt" src/
+sed -n '/^```stet$/,/^```$/p' "$library/README.md" | grep -v '^```' > src/example.stet
+
+cat > src/example.tests <<'STET'
+import maker/new_cars { Choice, Dealer, Factory, Mistake, Order, Refusal }
+
+const march: Str = embed "march.json"
+const march_report: Str = embed "report.txt"
+
+expect list_after_a_decline(march) == march_report
+
+test "a caller can build a month, and read its awards, reasons and failures" {
+  factory = Factory { production: 1, versions: Map.of_pairs([("Base", List<Text>())]) }
+  dealer = Dealer {
+    name: "A",
+    sold: 3,
+    days_out_of_stock: 0,
+    in_stock: 1,
+    in_transit: 0,
+    orders: [Order { id: "7", version: "Base", verified: false }],
+    choices: [Choice { version: "Base", quantity: 1 }],
+  }
+
+  var outcome = new_cars.allocate(Month { factory, period_days: 30, dealers: [dealer] })
+  expect outcome.list.cars[0].award is some(award) and award.standing.rate.sold == 3
+  reason = "lowest supply, 10.0 days (1 car, 3 sold in 30 days)"
+  expect new_cars.explain(outcome, outcome.list.cars[0]) == reason
+  expect new_cars.to_csv(outcome) == "Car,Dealer,Version,For,Why\n1,A,Base,choice 1,\"{reason}\"\n"
+  expect outcome.why_waiting(0, 0) == :unverified
+  expect outcome.decline(1, "B") fails Refusal.not_theirs
+  expect new_cars.allocate(Month { factory, period_days: 30, dealers: [dealer, dealer] })
+    fails Mistake.repeated_dealer("A")
+}
+STET
+stet test src/example.stet
