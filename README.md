@@ -51,22 +51,22 @@ A month of 3,000 dealers and 100,000 cars takes under a second, and each decline
 
 ## The library
 
+Add it to a Stet project with `stet add THIS_FOLDER maker/new_cars`. It needs no grants.
+
 ```stet
-import /src/allocation
-import /src/month { Month }
-import /src/report
+import maker/new_cars { Month }
 
 pub fn list_after_a_decline(month_json: Str) -> Text {
-  var outcome = allocation.allocate(Month.from_json(month_json))
+  var outcome = new_cars.allocate(Month.from_json(month_json))
   outcome.decline(4, "Ashby")
-  report.to_text(outcome)
+  new_cars.to_text(outcome)
 }
 ```
 
 A `Month` is plain data that you can also build yourself. `outcome.list.cars` has each car's award,
-with the figures behind it, and `report.explain` puts one into words. `outcome.why_waiting` says
-why an order has no car. `allocate` fails with a `month.Mistake`, and `decline` with an
-`allocation.Refusal`. The library does no input or output.
+with the figures behind it, and `explain` puts one into words. `outcome.why_waiting` says why an
+order has no car. `allocate` fails with a `Mistake`, and `decline` with a `Refusal`. The library does
+no input or output. [new_cars.stet](new_cars.stet) lists what it offers.
 
 ## What's proved
 

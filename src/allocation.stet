@@ -102,7 +102,7 @@ pub fn allocate(plan: Month) -> Allocation {
 
 // Takes back a showroom car, by its number from 1, and offers it to the other dealers. Its dealer
 // is offered no more of that version this month.
-pub fn Allocation.decline(edit self, car_number: Int, dealer_name: Str) {
+pub fn Allocation.decline(edit self, car_number: Int, dealer_name: Str) fails Refusal {
   claim never panics
   claim terminates
   claim never uses BuildList.assign except [Allocation.give]

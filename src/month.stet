@@ -2,7 +2,6 @@
 part month_terms
 
 import json { Json }
-import system
 import ./supply { Rate, Standing }
 
 pub data Month {
@@ -48,8 +47,8 @@ pub type Mistake =
   | too_many_sales
 
 Mistake is Shown {
-  fn text(self) -> LogLine {
-    system.unquoted_line(match self {
+  fn text(self) -> Text {
+    match self {
       :unknown_option(version, option) => "{version} has \"{option}\", which isn't in the limits"
       :unknown_version(dealer, version) => "{dealer} wants \"{version}\", which isn't a version"
       :repeated_dealer(name) => "two dealers are named {name}"
@@ -57,15 +56,15 @@ Mistake is Shown {
       :out_of_stock_too_long(dealer) => "{dealer} was out of stock for longer than the period"
       :sold_without_stock(dealer) => "{dealer} sold cars, but was out of stock on every day"
       :too_many_sales => "the dealers' sales add up to more than {u32.max_value()}"
-    })
+    }
   }
 }
 
 // A misspelled or repeated field is refused, so that a limit can't be lost unnoticed.
-pub fn Month.from_json(source: [u8]) -> Month { json.decode_strict<Month>(source) }
+pub fn Month.from_json(source: [u8]) -> Month fails json.Error { json.decode_strict<Month>(source) }
 
 // Fails with the first mistake that it finds.
-pub fn Month.validate(self) {
+pub fn Month.validate(self) fails Mistake {
   claim succeeds == @is_valid()
   claim if succeeds { @dealers.size <= u32.max_value() }  // A Set holds no more names than this.
 

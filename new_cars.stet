@@ -1,0 +1,48 @@
+// Shares a month's cars among dealers. This is all that another project can import.
+pub module
+
+import ./src/allocation
+import ./src/build_list
+import ./src/month
+import ./src/report
+import ./src/supply
+
+// What goes in.
+pub type Month = month.Month
+pub type PeriodDays = month.PeriodDays
+pub type Factory = month.Factory
+pub type Dealer = month.Dealer
+pub type Order = month.Order
+pub type Choice = month.Choice
+pub type Mistake = month.Mistake
+
+// What comes out.
+pub type Allocation = allocation.Allocation
+pub type Refusal = allocation.Refusal
+pub type Wait = allocation.Wait
+pub type BuildList = build_list.BuildList
+pub type Car = build_list.Car
+pub type Award = build_list.Award
+pub type Request = build_list.Request
+pub type Purpose = build_list.Purpose
+pub type Standing = supply.Standing
+pub type Cars = supply.Cars
+pub type Days = supply.Days
+pub type Rate = supply.Rate
+pub type SellingDays = supply.SellingDays
+
+// Fills the verified orders, and then shares what's left among the showrooms.
+pub fn allocate(plan: Month) -> Allocation fails Mistake {
+  claim same as allocation.allocate
+
+  allocation.allocate(plan)
+}
+
+// Why one of this allocation's cars went to its dealer, and who declined it before that.
+pub fn explain(outcome: Allocation, car: Car) -> Text { report.explain(outcome, car) }
+
+// The whole outcome, for people to read.
+pub fn to_text(outcome: Allocation) -> Text { report.to_text(outcome) }
+
+// Just the cars to build, for another program to read.
+pub fn to_csv(outcome: Allocation) -> Text { report.to_csv(outcome) }
