@@ -5,12 +5,28 @@
   award. Otherwise one dealer would have all its orders filled before the next had any.
 - **What's the selling rate of a dealer that had nothing to sell on any day?** Here it's the rate of
   all the dealers together, since a rate of zero would count those days against it.
+- **Is one day with stock enough to set a dealer's rate?** Here it is. A dealer whose first car came
+  on the last day, and is still unsold, has a rate of zero, and ranks behind one with 600 days of
+  supply. Had the car come a day later, it would get the average rate. The alternative is to use the
+  average below some number of days with stock.
+- **Does an empty lot come first even if it sells nothing?** Here it does, so it can take the last car
+  from a fast seller that has one. The alternative is to rank it last.
 - **Is a declined car offered again in the same version?** Here it hasn't been built yet, so its
-  options are released, and the next dealer gets its own best choice that fits.
+  options are released, and the next dealer gets its own best choice that fits. If nobody else can
+  take it, it isn't built, even if the dealer that declined it would take another version.
 - **May a dealer decline a customer's car?** Here it may not. Releasing that car's options could
   leave another customer waiting behind showroom cars that are already promised.
 - **Should as many cars as possible be built?** Here the neediest dealer gets its best choice, even
-  if a lower one would have left options for more cars, or for more orders.
+  if a lower one would have left options for more cars, or for more orders. So one order for a red
+  hybrid can keep two customers waiting, one for red and one for a hybrid.
+- **How much should an explanation say?** Here "lowest supply" means lowest of the dealers that could
+  take the car, and needier ones that couldn't aren't named. Nor is a higher choice that the dealer
+  filled or declined, or a second reason why an order waits. Each would make the lines longer.
+- **Are "Brook" and "brook " two dealers?** Here they are, and the same goes for order ids, so one
+  that's entered in two spellings is served twice. The alternative is to refuse near matches.
+- **Will a month have thousands of declines, and long lists of choices?** Here it's taken not to.
+  With 200 choices per dealer, 2,000 declines can take 80 s on each run. An index of who still wants
+  each version would avoid that, and be one more thing to keep true.
 
 ## Rules that must always hold
 1. The factory is never asked for more cars than it makes, or for more of an option than it has.
@@ -40,3 +56,4 @@
 - Counts of cars, and the total of all sales, are at most 4,294,967,295. A period is 1 to 65,535 days.
 - If any decline is refused, the command prints no list.
 - A second `--declines` is refused as a wrong argument.
+- `--csv` writes names as they are, so a spreadsheet may take one that starts with `=` for a formula.

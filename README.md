@@ -47,7 +47,9 @@ to the end of the CSV, and run the command again.
 
 It exits with 1 for a mistake in a file, and 2 for a wrong argument or a file that can't be read.
 
-A month of 3,000 dealers and 100,000 cars takes under a second, and each decline up to about 3 ms.
+A month of 3,000 dealers and 100,000 cars takes under a second. If options run out before production
+does, each decline rereads every dealer's choices, on every run. That takes about 3 ms a decline with
+10 choices per dealer, and 40 ms with 200.
 
 ## The library
 
@@ -97,7 +99,8 @@ These hold of every allocation that the library returns, and after any declines:
 - A decline closes that dealer's showroom choices of that version, and a closed choice gets no more
   cars. Every other choice and verified order stays open until it's filled. A free car is only kept
   from the dealers that declined it.
-- A car, new or declined, is left over only if no showroom can take it.
+- A car, new or declined, is left over only if no showroom can take it, given the awards already
+  made. Other awards might have built more cars, or filled more orders.
 
 The proofs start at a `Month` and the calls of `decline`, and stop at the `Allocation`'s data.
 
@@ -109,11 +112,13 @@ The proofs start at a `Month` and the calls of `decline`, and stop at the `Alloc
 - Putting the proved figures and reasons into words and tables, and that printing doesn't crash.
 
 The library is also compared with a slow model on 2,000 random months, in every award and every word
-of the report, before and after each decline. The built command is checked at the size above.
+of the report, before and after each decline. The built command is checked at the size above, and
+timed on one dealer's list of 40,000. Another project imports the library and runs the example.
 
 ## What's checked at run time
 
 - The numbers in a month's file are checked against their ranges as it's read.
-- `why_waiting` panics if it's asked about an order that the month doesn't have.
+- `why_waiting` and `list.left_of` panic if they're asked about an order or an option that the month
+  doesn't have. `explain` may panic, or name the wrong dealer, if its car is from another month.
 
 [NOTES.md](NOTES.md) has the decisions that the spec left open.
