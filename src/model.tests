@@ -17,27 +17,36 @@ data Model {
   reasons: Map<Int, Text> = Map(),  // for each car's latest award, written just before it was made
 }
 
-fn Model.had_stock(self, dealer: Int) -> Bool {
-  @plan.dealers[dealer].days_out_of_stock < @plan.period_days
+// The cars that these dealers sold, and the days on which they had something to sell.
+fn Model.sales_of(self, dealers: [month.Dealer]) -> (Int, Int) {
+  days = dealers.sum(one => Int(@plan.period_days) - one.days_out_of_stock)
+  (dealers.sum(one => Int(one.sold)), days)
 }
 
-// The cars sold, and the selling days, that a dealer's rate comes from.
-fn Model.sales(self, dealer: Int) -> (Int, Int) {
-  counted: List<month.Dealer> = if @had_stock(dealer) {
-    [@plan.dealers[dealer]]
-  } else {
-    @plan.dealers
+// Cars sold in a span that every count of selling days divides: each dealer's, which is at most 12
+// in these months, and their total.
+fn Model.speed_of(self, dealers: [month.Dealer]) -> Int {
+  (sold, days) = @sales_of(dealers)
+  if days == 0 { 0 } else { sold * 27_720 * @sales_of(@plan.dealers).1 / days }
+}
+
+fn Model.gets_average(self, dealer: Int) -> Bool {
+  own = @plan.dealers[dealer]
+  match @sales_of([own]).1 {
+    0 => true
+    1..=6 if own.days_out_of_stock > 0 => @speed_of(@plan.dealers) > @speed_of([own])
+    else => false
   }
-
-  days = counted.sum(one => Int(@plan.period_days) - one.days_out_of_stock)
-  (counted.sum(one => Int(one.sold)), days)
 }
 
-// Cars sold in 27,720 days, which every count of selling days in these months divides.
-fn Model.speed(self, dealer: Int) -> Int {
-  (sold, days) = @sales(dealer)
-  if days == 0 { 0 } else { sold * 27_720 / days }
+// The dealers whose figures give the rate that this one is ranked by.
+fn Model.rated_by(self, dealer: Int) -> [month.Dealer] {
+  if @gets_average(dealer) { @plan.dealers } else { @plan.dealers[dealer..dealer + 1] }
 }
+
+fn Model.sales(self, dealer: Int) -> (Int, Int) { @sales_of(@rated_by(dealer)) }
+
+fn Model.speed(self, dealer: Int) -> Int { @speed_of(@rated_by(dealer)) }
 
 fn Model.cars_at(self, dealer: Int) -> Int {
   own = @plan.dealers[dealer]
@@ -109,7 +118,7 @@ fn Model.days_of_supply(self, dealer: Int) -> Text {
 fn Model.reason_for(self, want: Want) -> Text {
   (sold, days) = @sales(want.dealer)
   var rate = "{sold} sold in {days.with_noun("day")}"
-  if not @had_stock(want.dealer) {
+  if @gets_average(want.dealer) {
     rate = if sold == 0 { "no sales anywhere yet" } else { "the dealers' average of {rate}" }
   }
 
@@ -217,12 +226,12 @@ fn cars_of(real: Allocation) -> List<Want?> {
 const version_names: List<Text> = ["Base", "Eco", "Sport", "Top"]
 
 // The numbers are small, so that ties, empty lots and shortages are common.
-fn random_month(edit rng: random.Rng) -> Month {
+fn random_month(edit rng: random.Rng, period_days: month.PeriodDays) -> Month {
   plant = factory(u32(rng.below(20)), hybrid: u32(rng.below(6)), red: u32(rng.below(6)))
-  var plan = Month { ..month_of(plant, []), period_days: 3 }
+  var plan = Month { ..month_of(plant, []), period_days }
   for at in 0..1 + rng.below(4) {
-    var dealer = dealer_named("{at}", days_out_of_stock: u16(rng.below(4)))
-    dealer.sold = if dealer.days_out_of_stock == 3 { 0 } else { u32(rng.below(5)) }
+    var dealer = dealer_named("{at}", days_out_of_stock: u16(rng.below(period_days + 1)))
+    dealer.sold = if dealer.days_out_of_stock == period_days { 0 } else { u32(rng.below(5)) }
     dealer.in_stock = u32(rng.below(3))
     dealer.in_transit = u32(rng.below(3))
     for order in 0..rng.below(4) {
@@ -241,9 +250,12 @@ fn random_month(edit rng: random.Rng) -> Month {
 
 test "the library agrees with the model, before and after each decline" {
   set_time_limit(120s)
+
+  // One period is shorter than a week, and in the other, dealers fall on both sides of a week.
+  period_days: month.PeriodDays = each(3, 10)
   var rng = random.new(1), declined = 0
   for _ in 0..2_000 {
-    var model = Model { plan: random_month(edit rng) }
+    var model = Model { plan: random_month(edit rng, period_days) }
     var real = allocate(model.plan)
     model.award_all()
     expect cars_of(real) == model.cars

@@ -46,25 +46,40 @@ spec fn has_order(orders: [Order], id: Str) -> Bool {
 }
 
 // A dealer is ranked by its sales on the days when it had something to sell. If there was no such
-// day, it's ranked by the average rate, and marked so.
+// day, or if it's short of history and the average rate is higher, it's ranked by the average, and
+// marked so.
 pub spec fn Month.rates_fairly(self, dealer: Dealer, standing: Standing) -> Bool {
-  if @days_with_stock(dealer) > 0 {
+  if @days_with_stock(dealer) <= 0
+      or (@is_short_of_history(dealer) and @sold_below_average(dealer)) {
+    @is_average_rate(standing.rate) and standing.is_rate_average
+  } else {
     standing.rate.sold == dealer.sold
       and standing.rate.days == @days_with_stock(dealer)
       and not standing.is_rate_average
-  } else {
-    @is_average_rate(standing.rate) and standing.is_rate_average
   }
+}
+
+pub spec fn Month.is_short_of_history(self, dealer: Dealer) -> Bool {
+  dealer.days_out_of_stock >= 1 and @days_with_stock(dealer) < 7
+}
+
+spec fn Month.sold_below_average(self, dealer: Dealer) -> Bool {
+  dealer.sold * @all_days_with_stock() < @all_sales() * @days_with_stock(dealer)
 }
 
 pub spec fn Month.days_with_stock(self, dealer: Dealer) -> Int {
   @period_days - dealer.days_out_of_stock
 }
 
+pub spec fn Month.all_sales(self) -> Int { @dealers.sum(dealer => dealer.sold) }
+
+pub spec fn Month.all_days_with_stock(self) -> Int {
+  @dealers.sum(dealer => @days_with_stock(dealer))
+}
+
 // All the sales, over all the days with something to sell. If there were none, the rate is zero.
 spec fn Month.is_average_rate(self, rate: Rate) -> Bool {
-  rate.sold == @dealers.sum(dealer => dealer.sold)
-    and rate.days == max(@dealers.sum(dealer => @days_with_stock(dealer)), 1)
+  rate.sold == @all_sales() and rate.days == max(@all_days_with_stock(), 1)
 }
 
 // Whether a dealer had something to sell, and sold it no faster than this.
@@ -98,4 +113,14 @@ proof fn faster_ones_add_up(plan: Month, dealers: [Dealer], rate: Rate) {
   claim sold * rate.days >= rate.sold * days + if days > 0 { 1 } else { 0 }
 
   if dealers.size > 0 { faster_ones_add_up(plan, dealers[..dealers.size - 1], rate) }
+}
+
+// A dealer that's short of history is ranked no slower than the average, nor than its own rate. So
+// it's never taken to sell nothing while another sold something.
+pub proof fn short_history_never_hurts(plan: Month, starved: Dealer, standing: Standing) {
+  require plan.is_valid(), plan.dealers.has(starved), plan.rates_fairly(starved, standing)
+  require plan.is_short_of_history(starved)
+  claim standing.rate.sold * plan.all_days_with_stock() >= plan.all_sales() * standing.rate.days
+  claim standing.rate.sold * plan.days_with_stock(starved) >= starved.sold * standing.rate.days
+  claim if any dealer in plan.dealers { dealer.sold > 0 } { standing.rate.sold > 0 }
 }
