@@ -145,8 +145,18 @@ fn Month.average_rate(self) -> Rate {
   Rate { sold: u32(@total_sold()), days }
 }
 
-// Where each dealer of a valid month stands before any award. A dealer that never had anything to
-// sell is taken to sell at the average rate.
+// A dealer that ran out, and had something to sell on fewer days than this, is short of history.
+const enough_selling_days = 7
+
+// A dealer's own rate, or none if it's ranked by the average: it never had anything to sell, or
+// it's short of history and the average is higher.
+fn Month.own_rate_to_rank_by(self, dealer: Dealer, average: Rate) -> Rate? {
+  own = try supply.selling_rate(dealer.sold, @period_days, dealer.days_out_of_stock)
+  is_short = dealer.days_out_of_stock > 0 and own.days < enough_selling_days
+  if is_short and average.is_faster_than(own) { none } else { own }
+}
+
+// Where each dealer of a valid month stands before any award.
 pub fn Month.standings(self) -> List<Standing> {
   proved require @is_valid() and @dealers.size <= u32.max_value()
   claim result.size == @dealers.size
@@ -159,7 +169,7 @@ pub fn Month.standings(self) -> List<Standing> {
   average = @average_rate()
   List.filled_by(@dealers.size, at => {
     dealer = @dealers[at]
-    own_rate = supply.selling_rate(dealer.sold, @period_days, dealer.days_out_of_stock)
+    own_rate = @own_rate_to_rank_by(dealer, average)
     Standing {
       dealer: at,
       cars: Int(dealer.in_stock) + dealer.in_transit,

@@ -38,10 +38,10 @@ pub proof fn empty_days_never_hurt(sold: u32, period: u16, fewer: u16, more: u16
 
 // Where a dealer stands in the line for the next car.
 pub data Standing {
-  dealer: Size,  // its position in the month's list of dealers
-  cars: Cars,    // in stock, in transit and awarded so far
-  rate: Rate,
-  is_rate_average: Bool = false,  // it had nothing to sell, so it has no rate of its own
+  dealer: Size,                   // its position in the month's list of dealers
+  cars: Cars,                     // in stock, in transit and awarded so far
+  rate: Rate,                     // the one that it's ranked by
+  is_rate_average: Bool = false,  // whether that's the dealers' average, and not its own
 }
 
 pub type Cars = Int where 0 <= it <= 3 * Int(u32.max_value())

@@ -40,5 +40,15 @@ test "a caller can build a month, and read its awards, reasons and failures" {
   expect new_cars.allocate(Month { factory, period_days: 30, dealers: [dealer, dealer] })
     fails Mistake.repeated_dealer("A")
 }
+
+test "a caller can tell whether a dealer was ranked by its own rate or the average" {
+  var plan = Month.from_json(march)
+  plan.dealers[0].days_out_of_stock = 24
+  plan.dealers[0].sold = each(1, 8)
+  standing = new_cars.allocate(plan).standings[0]
+  expect standing.is_rate_average == (plan.dealers[0].sold == 1)
+  expect (standing.rate.sold, standing.rate.days)
+    == if standing.is_rate_average { (20, 66) } else { (8, 6) }
+}
 STET
 stet test src/example.stet
