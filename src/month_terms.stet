@@ -124,3 +124,30 @@ pub proof fn short_history_never_hurts(plan: Month, starved: Dealer, standing: S
   claim standing.rate.sold * plan.days_with_stock(starved) >= starved.sold * standing.rate.days
   claim if any dealer in plan.dealers { dealer.sold > 0 } { standing.rate.sold > 0 }
 }
+
+// Whether two months have the same period and sales, and each dealer was out of stock for at least
+// as long in this one.
+pub spec fn Month.has_less_stock_than(self, other: Month) -> Bool {
+  @period_days == other.period_days
+    and @dealers.size == other.dealers.size
+    and every at, dealer in @dealers {
+      dealer.sold == other.dealers[at].sold
+        and dealer.days_out_of_stock >= other.dealers[at].days_out_of_stock
+    }
+}
+
+// With the same sales, more days out of stock never lower the rate that a dealer is ranked by, even
+// where they make it short of history, or move the average.
+pub proof fn running_out_never_hurts(
+  stocked: Month,
+  starved: Month,
+  at: Size,
+  before: Standing,
+  after: Standing,
+) {
+  require stocked.is_valid(), starved.is_valid(), starved.has_less_stock_than(stocked)
+  require at < stocked.dealers.size
+  require stocked.rates_fairly(stocked.dealers[at], before)
+  require starved.rates_fairly(starved.dealers[at], after)
+  claim after.rate.sold * before.rate.days >= before.rate.sold * after.rate.days
+}

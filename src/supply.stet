@@ -20,7 +20,7 @@ pub fn Rate.is_faster_than(self, other: Rate) -> Bool {
   i128(@sold) * other.days > i128(other.sold) * @days
 }
 
-// Making the period longer by days with nothing to sell leaves the rate just as it was.
+// Making the period longer by days with nothing to sell leaves a dealer's own rate just as it was.
 pub proof fn empty_days_change_nothing(sold: u32, period: u16, empty: u16, more: u16) {
   require empty <= period, period + more <= u16.max_value()
   claim selling_rate(sold, u16(period + more), u16(empty + more))
