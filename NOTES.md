@@ -5,10 +5,6 @@
   award. Otherwise one dealer would have all its orders filled before the next had any.
 - **What's the selling rate of a dealer that had nothing to sell on any day?** Here it's the rate of
   all the dealers together, since a rate of zero would count those days against it.
-- **Is one day with stock enough to set a dealer's rate?** Here it is. A dealer whose first car came
-  on the last day, and is still unsold, has a rate of zero, and ranks behind one with 600 days of
-  supply. Had the car come a day later, it would get the average rate. The alternative is to use the
-  average below some number of days with stock.
 - **Does an empty lot come first even if it sells nothing?** Here it does, so it can take the last car
   from a fast seller that has one. The alternative is to rank it last.
 - **Is a declined car offered again in the same version?** Here it hasn't been built yet, so its
@@ -31,16 +27,18 @@
 ## Rules that must always hold
 1. The factory is never asked for more cars than it makes, or for more of an option than it has.
 2. No customer with a verified order waits because of a car for a showroom.
-3. Days when I had nothing to sell never count against my selling rate.
+3. Days when I had nothing to sell never count against me. With the same sales, more days out of
+   stock never lower the rate that I'm ranked by.
 4. Each car goes to the dealer with the fewest days of supply, of those that can take one.
 5. I get my best choice that can be built, and never a car that I didn't ask for.
 6. A car that I decline is offered to the others and never again to me, and nobody else loses one.
+7. If I'm short of history, I'm ranked no slower than the dealers' average, nor than my own rate.
 
 ## Other rules
 - A tie in days of supply goes to the faster seller, then to the dealer with fewer cars, and then to
   the one listed first. Supplies are compared exactly, and only rounded for printing.
-- A dealer with no cars has no days of supply, even if it sold nothing. With a car and a rate of
-  zero, its supply is unlimited, so it comes last.
+- A dealer with no cars has no days of supply, even if it sold nothing. One that has a car and is
+  ranked by a rate of zero has an unlimited supply, so it comes last.
 - An unverified order gets no car, even if production is left over. It's reported as waiting.
 - A waiting order gets one reason: that it isn't verified, or else the first of its version's options
   with a limit of 0, or else the first that orders used up, or else production.

@@ -11,6 +11,20 @@ on its list that the factory's limits still allow.
 
 A declined car is offered to the other dealers in the same way, and every other award stands.
 
+A dealer is **short of history** if it was out of stock on at least one day of the period, and had
+something to sell on fewer than 7 days. It may then be ranked by the dealers' average, which is all
+their sales over all their days with something to sell, its own included.
+
+| The dealer | The rate that it's ranked by |
+|-|-|
+| short of history, with something to sell on 1 to 6 days | the higher of its own and the average, and its own if they're exactly equal |
+| nothing to sell on any day | the average |
+| any other | its own, even if that's zero |
+
+That rate serves for orders, showrooms, declined cars, ties and every figure for days of supply, and
+an explanation says which it was. The rule has a limit: a few lucky days are still taken at face
+value, and a small dealer that's short of history may be ranked above its real pace.
+
 ## The command
 
     stet build
@@ -66,9 +80,11 @@ pub fn list_after_a_decline(month_json: Str) -> Text {
 ```
 
 A `Month` is plain data that you can also build yourself. `outcome.list.cars` has each car's award,
-with the figures behind it, and `explain` puts one into words. `outcome.why_waiting` says why an
-order has no car. `allocate` fails with a `Mistake`, and `decline` with a `Refusal`. The library does
-no input or output. [new_cars.stet](new_cars.stet) lists what it offers.
+with the figures behind it, and `explain` puts one into words. In an award's `standing`, and in each
+of `outcome.standings`, `rate` is the rate that was used, and `is_rate_average` says whether it's the
+average. `outcome.why_waiting` says why an order has no car. `allocate` fails with a `Mistake`, and
+`decline` with a `Refusal`. The library does no input or output. [new_cars.stet](new_cars.stet)
+lists what it offers.
 
 ## What's proved
 
@@ -82,10 +98,13 @@ These hold of every allocation that the library returns, and after any declines:
 - An order is called waiting exactly when it has no car. The reason given is real: it isn't
   verified, or the factory has none of the production or option that's named, or other customers'
   cars alone use it all. They're never blamed if the car couldn't have been built without them.
-- A dealer that had something to sell on any day is ranked by its sales over just those days. More
-  days out of stock never make that rate lower.
-- A dealer that had nothing to sell on any day is ranked by all the sales, over all the days with
-  something to sell. That's never below the slowest dealer that had stock, nor zero if anyone sold.
+- Each dealer is ranked by the rate that the table at the top gives it, and is marked as having the
+  average exactly when the table says so. Neither rate counts a day with nothing to sell.
+- With the same period and sales, more days out of stock never lower the rate that a dealer is
+  ranked by.
+- A dealer that's short of history is ranked no slower than the average, nor than its own rate, and
+  not at zero if anyone sold. One that had nothing to sell on any day is never ranked below the own
+  rate of the slowest dealer that had stock.
 - No showroom car passes over a dealer with fewer days of supply that could have taken one, and the
   same holds among orders. Nor does an award pass over anything higher on the dealer's own list that
   was still open and could be built.
@@ -111,7 +130,7 @@ The proofs start at a `Month` and the calls of `decline`, and stop at the `Alloc
 - Which option is named, when more than one of a version's options has run out.
 - Putting the proved figures and reasons into words and tables, and that printing doesn't crash.
 
-The library is also compared with a slow model on 2,000 random months, in every award and every word
+The library is also compared with a slow model on 4,000 random months, in every award and every word
 of the report, before and after each decline. The built command is checked at the size above, and
 timed on one dealer's list of 40,000. Another project imports the library and runs the example.
 
