@@ -1,28 +1,7 @@
 # Notes
 
 ## Open questions about the spec
-- **Does a car for a customer's order add to the dealer's days of supply?** Here it does, like any
-  award. Otherwise one dealer would have all its orders filled before the next had any.
-- **What's the selling rate of a dealer that had nothing to sell on any day?** Here it's the rate of
-  all the dealers together, since a rate of zero would count those days against it.
-- **Does an empty lot come first even if it sells nothing?** Here it does, so it can take the last car
-  from a fast seller that has one. The alternative is to rank it last.
-- **Is a declined car offered again in the same version?** Here it hasn't been built yet, so its
-  options are released, and the next dealer gets its own best choice that fits. If nobody else can
-  take it, it isn't built, even if the dealer that declined it would take another version.
-- **May a dealer decline a customer's car?** Here it may not. Releasing that car's options could
-  leave another customer waiting behind showroom cars that are already promised.
-- **Should as many cars as possible be built?** Here the neediest dealer gets its best choice, even
-  if a lower one would have left options for more cars, or for more orders. So one order for a red
-  hybrid can keep two customers waiting, one for red and one for a hybrid.
-- **How much should an explanation say?** Here "lowest supply" means lowest of the dealers that could
-  take the car, and needier ones that couldn't aren't named. Nor is a higher choice that the dealer
-  filled or declined, or a second reason why an order waits. Each would make the lines longer.
-- **Are "Brook" and "brook " two dealers?** Here they are, and the same goes for order ids, so one
-  that's entered in two spellings is served twice. The alternative is to refuse near matches.
-- **Will a month have thousands of declines, and long lists of choices?** Here it's taken not to.
-  With 200 choices per dealer, 2,000 declines can take 80 s on each run. An index of who still wants
-  each version would avoid that, and be one more thing to keep true.
+None.
 
 ## Rules that must always hold
 1. The factory is never asked for more cars than it makes, or for more of an option than it has.
@@ -35,23 +14,33 @@
 7. If I'm short of history, I'm ranked no slower than the dealers' average, nor than my own rate.
 
 ## Other rules
+- A car for a customer's order adds to the dealer's supply, like any award, and can't be declined.
+- A dealer that never had stock gets the average rate.
+- The neediest dealer gets its first order or best choice that fits, even if another would leave
+  options for more cars. So one order for a red hybrid can keep two customers waiting.
 - A tie in days of supply goes to the faster seller, then to the dealer with fewer cars, and then to
   the one listed first. Supplies are compared exactly, and only rounded for printing.
-- A dealer with no cars has no days of supply, even if it sold nothing. One that has a car and is
-  ranked by a rate of zero has an unlimited supply, so it comes last.
+- A dealer with no cars has no days of supply, so it comes first, even if it sells nothing. One that
+  has a car and is ranked by a rate of zero has an unlimited supply, so it comes last.
 - An unverified order gets no car, even if production is left over. It's reported as waiting.
 - A waiting order gets one reason: that it isn't verified, or else the first of its version's options
   with a limit of 0, or else the first that orders used up, or else production.
+- "Lowest supply" means lowest of the dealers that could take the car. Needier ones that couldn't
+  aren't named.
 - An award names one used-up option, the first that the version lists, for each higher order or
   choice that's still wanted. It says nothing of those that are filled, declined or unverified.
 - A dealer that declines a car is offered no more of that version for its showroom that month. It
   keeps those that it already has, and the declined car stops counting toward its supply.
+- A declined car releases its options, and the next dealer gets its own best choice that fits. If
+  nobody else can take the car, it isn't built, even if its first dealer would take another version.
 - A declined car keeps its number. Declined cars are offered before unused production, longest
-  waiting first, and one that nobody can take isn't built.
+  waiting first.
+- Declines are fast enough at the cost that README.md gives.
 - A month is refused if it names an unknown version or option, repeats a dealer's name or an order's
   id, or has a dealer that was out of stock for longer than the period, or that sold cars while out
-  of stock on every day. Names are compared exactly as they're spelled.
+  of stock on every day.
+- Names and ids are compared exactly, so "Brook" and "brook " are two dealers. They're written as
+  they are, so a spreadsheet may take one that starts with `=` in `--csv` for a formula.
 - Counts of cars, and the total of all sales, are at most 4,294,967,295. A period is 1 to 65,535 days.
 - If any decline is refused, the command prints no list.
 - A second `--declines` is refused as a wrong argument.
-- `--csv` writes names as they are, so a spreadsheet may take one that starts with `=` for a formula.
