@@ -18,7 +18,7 @@ None.
 - A dealer that never had stock gets the average rate.
 - The neediest dealer gets its first order or best choice that fits, even if another would leave
   options for more cars. So one order for a red hybrid can keep two customers waiting.
-- A tie in days of supply goes to the faster seller, then to the dealer with fewer cars, and then to
+- A tie in days of supply goes to the higher rate, then to the dealer with fewer cars, and then to
   the one listed first. Supplies are compared exactly, and only rounded for printing.
 - A dealer with no cars has no days of supply, so it comes first, even if it sells nothing. One that
   has a car and is ranked by a rate of zero has an unlimited supply, so it comes last.
