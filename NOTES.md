@@ -5,13 +5,19 @@ None.
 
 ## Rules that must always hold
 1. The factory is never asked for more cars than it makes, or for more of an option than it has.
-2. No customer with a verified order waits because of a car for a showroom.
+   That holds after every change, of the limits as they are then.
+2. No customer with a verified order waits because of a car for a showroom, after any change.
 3. Days when I had nothing to sell never count against me. With the same sales, more days out of
    stock never lower the rate that I'm ranked by.
 4. Each car goes to the dealer with the fewest days of supply, of those that can take one.
 5. I get my best choice that can be built, and never a car that I didn't ask for.
-6. A car that I decline is offered to the others and never again to me, and nobody else loses one.
+6. A car that I decline is offered to the others and never again to my showroom, and nobody else
+   loses one.
 7. If I'm short of history, I'm ranked no slower than the dealers' average, nor than my own rate.
+8. I lose a showroom car only to my own decline, a cut in one of its options, or an order that
+   lacked room. Every other car keeps its number, dealer and version.
+9. My customer loses a car only by cancelling, or to a cut that taking back every showroom car
+   couldn't meet.
 
 ## Other rules
 - A car for a customer's order adds to the dealer's supply, like any award, and can't be declined.
@@ -32,9 +38,17 @@ None.
 - A dealer that declines a car is offered no more of that version for its showroom that month. It
   keeps those that it already has, and the declined car stops counting toward its supply.
 - A declined car releases its options, and the next dealer gets its own best choice that fits. If
-  nobody else can take the car, it isn't built, even if its first dealer would take another version.
-- A declined car keeps its number. Declined cars are offered before unused production, longest
-  waiting first.
+  nobody else can take the car, it isn't built, even if its first dealer's showroom would take
+  another version. That dealer's order may get it.
+- A car that's declined, taken back or freed keeps its number. Such cars are offered before unused
+  production, longest waiting first, so an order may not get the very car that was taken for it.
+- For an order, a used-up option is one that customers' cars alone use up. That goes for the
+  shortages in its explanation too.
+- An order that's verified late, or whose car was taken back, never takes another customer's car,
+  even one further down the same list.
+- An order that's added can be cancelled, and so can one that isn't verified. Its id stays used.
+- A change's count is a whole number from 0 to 4,294,967,295. Setting a limit to what it already is
+  isn't refused. A cell that holds only spaces counts as filled.
 - Declines are fast enough at the cost that README.md gives.
 - A month is refused if it names an unknown version or option, repeats a dealer's name or an order's
   id, or has a dealer that was out of stock for longer than the period, or that sold cars while out
@@ -42,5 +56,5 @@ None.
 - Names and ids are compared exactly, so "Brook" and "brook " are two dealers. They're written as
   they are, so a spreadsheet may take one that starts with `=` in `--csv` for a formula.
 - Counts of cars, and the total of all sales, are at most 4,294,967,295. A period is 1 to 65,535 days.
-- If any decline is refused, the command prints no list.
-- A second `--declines` is refused as a wrong argument.
+- If any decline or change is refused, the command prints no list.
+- A second `--declines` or `--changes` is refused as a wrong argument.
