@@ -23,6 +23,8 @@ pub type Wait = allocation.Wait
 pub type BuildList = build_list.BuildList
 pub type Car = build_list.Car
 pub type Award = build_list.Award
+pub type Loss = build_list.Loss
+pub type Cause = build_list.Cause
 pub type Request = build_list.Request
 pub type Purpose = build_list.Purpose
 pub type Standing = supply.Standing
@@ -38,7 +40,7 @@ pub fn allocate(plan: Month) -> Allocation fails Mistake {
   allocation.allocate(plan)
 }
 
-// Why one of this allocation's cars went to its dealer, and who declined it before that.
+// Why one of this allocation's cars went to its dealer, and what happened to it before that.
 pub fn explain(outcome: Allocation, car: Car) -> Text { report.explain(outcome, car) }
 
 // The whole outcome, for people to read.

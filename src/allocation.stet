@@ -168,7 +168,7 @@ pub fn Allocation.decline(edit self, car_number: Int, dealer_name: Str) fails Re
     }
   }
 
-  @list.take_back(car_number - 1)
+  @list.take_back(car_number - 1, :declined)
   @standings[dealer].cars -= 1
   proof stays_crowded_out(old @list, @list)
   prove if (old self).puts_orders_first() { @puts_orders_first() }

@@ -16,10 +16,17 @@ pub data Award {
   shortages: List<Text> = [],  // used-up options that ruled out what the dealer listed higher
 }
 
+// Why a car was taken from a dealer.
+pub type Cause = declined
+
+// An award that a car once had, and why it ended.
+pub data Loss { request: Request, version: Text, cause: Cause }
+
 // A place in the month's production. It takes the version of whoever is awarded it.
 pub data Car {
-  award: Award?,               // none if it was declined, and nobody else has taken it
-  declined: List<Award> = [],  // earlier awards, oldest first
+  award: Award?,               // none if it was taken back, and nobody has taken it since
+  declined: List<Award> = [],  // the awards that were declined, oldest first
+  history: List<Loss> = [],    // each time that it was declined or taken back, oldest first
 }
 
 pub fn Car.was_declined_by(self, dealer: Size) -> Bool {
@@ -31,7 +38,8 @@ pub type BuildList {
   pub readonly cars: List<Car> = [],
   options_left: Map<Text, u32>,
   awarded: Map<Request, Size> = Map(),
-  returned: List<Size> = [],  // the positions of the cars with no award, longest waiting first
+  // the positions of the cars with no award, longest waiting first
+  returned: Deque<Size> = Deque(),
 }
   claim @cars.size <= @factory.production
   claim every option, limit in @factory.limits {
@@ -57,7 +65,8 @@ pub type BuildList {
   }
   claim every option, _ in @options_left { @factory.limits.has(option) }
   claim every at in @returned { at < @cars.size and @cars[at].award is none }
-  claim every at, car in @cars { car.award is not none or @returned.has(at) }
+  claim every at, car in @cars { car.award is not none or @returned.items().has(at) }
+  claim every at: Size { @returned.items().count_of(at) <= 1 }
 
 pub spec fn BuildList.award_count(self) -> Int { @cars.count(car => car.award is not none) }
 
@@ -210,17 +219,30 @@ pub fn BuildList.assign(edit self, at: Size, take award: Award) {
     @cars.push(Car { award })
   } else {
     @cars[at].award = award
-    @returned.retain(other => other != at)
+    leave_queue(edit @returned, at)
+  }
+}
+
+// The car is nearly always at the front, so this is quick even when thousands are waiting.
+fn leave_queue(edit queue: Deque<Size>, car: Size) {
+  for place in 0..queue.size {
+    if queue[place] == car {
+      queue.remove(place)
+      return
+    }
   }
 }
 
 // Takes back an awarded car, and releases its options.
-pub fn BuildList.take_back(edit self, at: Size) {
+pub fn BuildList.take_back(edit self, at: Size, take cause: Cause) {
   proved require at < @cars.size and @cars[at].award is not none
   claim identical(@factory, old @factory)
   claim @cars.size == old @cars.size and @cars[at].award is none
   claim (old @cars)[at].award is some(award)
     and @cars[at].declined == (old @cars)[at].declined + [award]
+    and @cars[at].history
+      == (old @cars)[at].history
+        + [Loss { request: award.request, version: award.version, cause: old cause }]
   claim every other, car in old @cars { other == at or @cars[other] == car }
   claim (old @cars)[at].award is some(award) and @adds_decline_to(old self, award)
 
@@ -232,5 +254,6 @@ pub fn BuildList.take_back(edit self, at: Size) {
 
   @awarded[award.request] -= 1
   @cars[at].declined.push(award)
-  @returned.push(at)
+  @cars[at].history.push(Loss { request: award.request, version: award.version, cause })
+  @returned.push_back(at)
 }

@@ -32,8 +32,19 @@ test "an option that a version lists twice is used once" {
 test "a car that's taken back releases its options, and is free for other dealers" {
   var list = BuildList(factory(1, red: 1))
   list.assign(0, award_of("Sport", dealer: 4))
-  list.take_back(0)
+  list.take_back(0, :declined)
   expect list.left_of("red") == 1
   expect list.free_car_for(4) is none
   expect list.free_car_for(5) == 0
+}
+
+test "free cars keep their order when one is awarded from the middle of the queue" {
+  var list = BuildList(factory(3))
+  for at in 0..3 { list.assign(at, award_of("Base", dealer: at)) }
+  for at in [2, 0, 1] { list.take_back(at, :declined) }
+  expect list.free_car_for(2) == 0
+  list.assign(0, award_of("Base", dealer: 2))
+  expect list.free_car_for(0) == 2
+  expect list.free_car_for(2) == 1
+  expect list.cars[0].history.map(loss => (loss.request.dealer, loss.cause)) == [(0, :declined)]
 }

@@ -2,11 +2,11 @@
 import csv
 import unicode { Align }
 import ./allocation { Allocation, Wait }
-import ./build_list { Car, Purpose, Request }
+import ./build_list { Car, Loss, Purpose, Request }
 import ./month { Dealer }
 import ./supply { Standing }
 
-// Why a car went to its dealer in its version, and who declined it before that.
+// Why a car went to its dealer in its version, and what happened to it before that.
 pub fn explain(outcome: Allocation, car: Car) -> Text {
   var reasons = List<Text>()
   if car.award is some(award) {
@@ -21,11 +21,15 @@ pub fn explain(outcome: Allocation, car: Car) -> Text {
     }
   }
 
-  for earlier in car.declined {
-    reasons.push("declined by {outcome.dealers[earlier.request.dealer].name} as {earlier.version}")
-  }
-
+  for loss in car.history { reasons.push(explain_loss(outcome.dealers, loss)) }
   reasons.join("; ")
+}
+
+fn explain_loss(dealers: [Dealer], loss: Loss) -> Text {
+  dealer = dealers[loss.request.dealer]
+  match loss.cause {
+    :declined => "declined by {dealer.name} as {loss.version}"
+  }
 }
 
 fn explain_supply(standing: Standing) -> Text {
