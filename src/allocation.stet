@@ -2,7 +2,8 @@
 part allocation_terms
 
 import ./build_list {
-  Award, BuildList, Car, Purpose, Request, fills, has_option, is_free_for, needs_option,
+  Award, BuildList, Car, Purpose, Request, fills, has_option, is_for_customer, is_free_for,
+  needs_option,
 }
 import ./line { Line }
 import ./month { Dealer, Factory, Month, Order }
@@ -95,7 +96,7 @@ pub fn allocate(plan: Month) -> Allocation {
 
   allocation.share(:customer)
   proof orders_were_served(allocation)
-  allocation.used_up_by_orders = allocation.list.used_up_options()
+  allocation.used_up_by_orders = allocation.list.used_up_options(:customer)
   allocation.share(:showroom)
   allocation
 }
@@ -223,7 +224,7 @@ fn Allocation.share(edit self, purpose: Purpose) {
 
   var queue = Line(@standings)
   var bookmarks = Map<Size, Bookmark>()  // by dealer, so that no award rereads a long list
-  while @list.has_free_car() {
+  while @list.has_cars_for(purpose) {
     decreases (@list.factory.production - @list.award_count(), queue.waiting().size)
 
     // The line holds the present standing of every dealer that can take a car.
@@ -241,14 +242,14 @@ fn Allocation.share(edit self, purpose: Purpose) {
 
     // Awards only use things up, so a dealer that can't take a car now needn't be asked again.
     award = @best_offer(neediest.dealer, purpose, start) else continue
-    car = @list.free_car_for(neediest.dealer) else continue
+    car = @list.free_car_for(neediest.dealer, purpose) else continue
     spec before = self
     @give(car, award)
     proof bookmarks_stay_true(before, self, award.request)
     queue.rejoin(@standings[neediest.dealer])
 
     // When an option runs out, it may become the shortage to name for what was passed over.
-    if @list.shortage(award.version) is none {
+    if @list.shortage(award.version, purpose) is none {
       bookmarks[neediest.dealer] = Bookmark {
         position: award.request.position,
         shortages: award.shortages,
@@ -264,7 +265,8 @@ fn Allocation.give(edit self, at: Size, award: Award) {
   proved require @can_award(award.request)
   proved require at < @list.factory.production
   proved require at == @list.cars.size
-    or (at < @list.cars.size and is_free_for(@list.cars[at], award.request.dealer))
+    or (at < @list.cars.size
+      and is_free_for(@list.cars[at], award.request.dealer, award.request.purpose))
   proved require asked_version(@dealers, award.request) == award.version
 
   proved require @is_explained_truly(award)
@@ -321,7 +323,7 @@ fn Allocation.best_offer(self, dealer: Size, purpose: Purpose, start: Bookmark) 
     request = Request { dealer, purpose, position }
     if not @is_open(request) { continue }
     version = @version_of(request)
-    option = @list.shortage(version)
+    option = @list.shortage(version, purpose)
       else return Award { request, version, standing: @standings[dealer], shortages }
     shortages.push_unique(option)
   }

@@ -49,12 +49,12 @@ spec fn Allocation.wants_another(self, request: Request) -> Bool {
 spec fn Allocation.can_fill(self, request: Request) -> Bool {
   @wants_another(request)
     and asked_version(@dealers, request) is some(version)
-    and @list.can_build(version)
+    and @list.can_build(version, request.purpose)
 }
 
 // Whether a request could be awarded a car right now.
 spec fn Allocation.can_award(self, request: Request) -> Bool {
-  @can_fill(request) and @list.has_car_for(request.dealer)
+  @can_fill(request) and @list.has_car_for(request.dealer, request.purpose)
 }
 
 // Whether an award's figures and shortages say how things stand right now.
@@ -108,11 +108,7 @@ spec fn is_above(a: Request, b: Request) -> Bool {
 spec fn Allocation.is_held_up_by(self, request: Request, option: Str) -> Bool {
   @wants_another(request)
     and asked_version(@dealers, request) is some(version)
-    and @list.is_ruled_out_by(version, option)
-}
-
-spec fn is_for_customer(car: Car) -> Bool {
-  car.award is some(award) and award.request.purpose is :customer
+    and @list.is_ruled_out_by(version, request.purpose, option)
 }
 
 // Whether customers' cars alone use up the production, or one of this version's options.
@@ -120,12 +116,8 @@ spec fn is_crowded_out_by_orders(list: BuildList, version: Str) -> Bool {
   opaque
   list.cars.count(car => is_for_customer(car)) >= list.factory.production
     or any option, limit in list.factory.limits {
-      needs_option(list.factory, version, option) and used_by_orders(list, option) >= limit
+      needs_option(list.factory, version, option) and list.used_by_orders(option) >= limit
     }
-}
-
-spec fn used_by_orders(list: BuildList, option: Str) -> Int {
-  list.cars.count(car => is_for_customer(car) and has_option(list.factory, car, option))
 }
 
 proof fn stays_crowded_out(before: BuildList, after: BuildList) {
@@ -133,7 +125,7 @@ proof fn stays_crowded_out(before: BuildList, after: BuildList) {
   require before.cars.count(car => is_for_customer(car))
     <= after.cars.count(car => is_for_customer(car))
   require every option, _ in before.factory.limits {
-    used_by_orders(before, option) <= used_by_orders(after, option)
+    before.used_by_orders(option) <= after.used_by_orders(option)
   }
 
   claim every version: Text {
@@ -167,13 +159,13 @@ pub spec fn Allocation.puts_orders_first(self) -> Bool {
 // Whether `used_up_by_orders` has exactly the options that customers' cars alone use up.
 pub spec fn Allocation.knows_what_orders_used(self) -> Bool {
   every option, limit in @list.factory.limits {
-    @used_up_by_orders.has(option) == (used_by_orders(@list, option) >= limit)
+    @used_up_by_orders.has(option) == (@list.used_by_orders(option) >= limit)
   }
 }
 
 spec fn Allocation.keeps_orders_of(self, before: Allocation) -> Bool {
   @used_up_by_orders == before.used_up_by_orders and every option, _ in @list.factory.limits {
-    used_by_orders(@list, option) == used_by_orders(before.list, option)
+    @list.used_by_orders(option) == before.list.used_by_orders(option)
   }
 }
 
@@ -186,7 +178,7 @@ spec fn is_real_reason(list: BuildList, order: Order, wait: Wait) -> Bool {
       needs_option(list.factory, order.version, option) and list.factory.limits.get(option) == 0
     :orders_took_option(option) => needs_option(list.factory, order.version, option)
       and list.factory.limits.get(option) is some(limit)
-      and 0 < limit <= used_by_orders(list, option)
+      and 0 < limit <= list.used_by_orders(option)
     :no_production => list.factory.production == 0
     :orders_took_production =>
       0 < list.factory.production <= list.cars.count(car => is_for_customer(car))

@@ -33,10 +33,17 @@ pub fn Car.was_declined_by(self, dealer: Size) -> Bool {
   @declined.any(award => award.request.dealer == dealer)
 }
 
+// How many more cars may have an option.
+data Left {
+  now: u32,
+  for_orders: u32,  // if every showroom car were taken back
+}
+
 pub type BuildList {
   pub readonly factory: Factory,
   pub readonly cars: List<Car> = [],
-  options_left: Map<Text, u32>,
+  options_left: Map<Text, Left>,
+  customers_cars: Size = 0,
   awarded: Map<Request, Size> = Map(),
   // the positions of the cars with no award, longest waiting first
   returned: Deque<Size> = Deque(),
@@ -45,9 +52,9 @@ pub type BuildList {
   claim every option, limit in @factory.limits {
     @cars.count(car => has_option(@factory, car, option)) <= limit
   }
-  // No car is awarded to a dealer that has declined it.
+  // No car is awarded to the showroom of a dealer that has declined it.
   claim every car in @cars {
-    if car.award is some(award) {
+    if car.award is some(award) and award.request.purpose is :showroom {
       every earlier in car.declined { earlier.request.dealer != award.request.dealer }
     }
   }
@@ -58,8 +65,12 @@ pub type BuildList {
   // The running totals agree with the cars.
   claim every option, limit in @factory.limits {
     @options_left.get(option) is some(left)
-      and left + @cars.count(car => has_option(@factory, car, option)) == limit
+      and left.now + @cars.count(car => has_option(@factory, car, option)) == limit
+      and left.for_orders
+          + @cars.count(car => is_for_customer(car) and has_option(@factory, car, option))
+        == limit
   }
+  claim @customers_cars == @cars.count(car => is_for_customer(car))
   claim every request: Request {
     (@awarded.get(request) else 0) == @cars.count(car => fills(car, request))
   }
@@ -70,24 +81,43 @@ pub type BuildList {
 
 pub spec fn BuildList.award_count(self) -> Int { @cars.count(car => car.award is not none) }
 
-// Whether the limits allow one more car of this version.
-pub spec fn BuildList.can_build(self, version: Str) -> Bool {
+pub spec fn BuildList.used(self, option: Str) -> Int {
+  @cars.count(car => has_option(@factory, car, option))
+}
+
+pub spec fn BuildList.used_by_orders(self, option: Str) -> Int {
+  @cars.count(car => is_for_customer(car) and has_option(@factory, car, option))
+}
+
+// Every car counts against a showroom, but only customers' cars count against an order.
+pub spec fn BuildList.used_against(self, purpose: Purpose, option: Str) -> Int {
+  if purpose is :customer { @used_by_orders(option) } else { @used(option) }
+}
+
+// Whether the limits allow one more car of this version, for this purpose.
+pub spec fn BuildList.can_build(self, version: Str, purpose: Purpose) -> Bool {
   every option, limit in @factory.limits {
-    not needs_option(@factory, version, option)
-      or @cars.count(car => has_option(@factory, car, option)) < limit
+    not needs_option(@factory, version, option) or @used_against(purpose, option) < limit
   }
 }
 
-// Whether this version has this option, and the cars on the list have used it all.
-pub spec fn BuildList.is_ruled_out_by(self, version: Str, option: Str) -> Bool {
+// Whether this version has this option, and the cars that count for this purpose use it all.
+pub spec fn BuildList.is_ruled_out_by(self, version: Str, purpose: Purpose, option: Str) -> Bool {
   needs_option(@factory, version, option)
     and @factory.limits.get(option) is some(limit)
-    and @cars.count(car => has_option(@factory, car, option)) >= limit
+    and @used_against(purpose, option) >= limit
 }
 
-// Whether there's a free car that this dealer hasn't declined.
-pub spec fn BuildList.has_car_for(self, dealer: Int) -> Bool {
-  @cars.size < @factory.production or any car in @cars { is_free_for(car, dealer) }
+// A showroom can have a free car that it hasn't declined, and an order any that isn't a customer's.
+pub spec fn BuildList.has_car_for(self, dealer: Int, purpose: Purpose) -> Bool {
+  match purpose {
+    :customer => @cars.count(car => is_for_customer(car)) < @factory.production
+    :showroom => @has_free_car_for(dealer, purpose)
+  }
+}
+
+pub spec fn BuildList.has_free_car_for(self, dealer: Int, purpose: Purpose) -> Bool {
+  @cars.size < @factory.production or any car in @cars { is_free_for(car, dealer, purpose) }
 }
 
 // Whether any car's record shows that this dealer declined this version.
@@ -111,8 +141,13 @@ pub spec fn BuildList.adds_decline_to(self, before: BuildList, award: Award) -> 
   }
 }
 
-pub spec fn is_free_for(car: Car, dealer: Int) -> Bool {
-  car.award is none and every earlier in car.declined { earlier.request.dealer != dealer }
+pub spec fn is_free_for(car: Car, dealer: Int, purpose: Purpose) -> Bool {
+  car.award is none
+    and (purpose is :customer or every earlier in car.declined { earlier.request.dealer != dealer })
+}
+
+pub spec fn is_for_customer(car: Car) -> Bool {
+  car.award is some(award) and award.request.purpose is :customer
 }
 
 pub spec fn fills(car: Car, request: Request) -> Bool {
@@ -130,7 +165,12 @@ pub spec fn has_option(factory: Factory, car: Car, option: Str) -> Bool {
 pub fn BuildList.new(take factory: Factory) -> BuildList {
   proved require factory.limits_every_option()
 
-  BuildList { options_left: factory.limits, factory }
+  var options_left = Map<Text, Left>()
+  for option, limit in factory.limits {
+    options_left[option] = Left { now: limit, for_orders: limit }
+  }
+
+  BuildList { options_left, factory }
 }
 
 pub fn BuildList.awarded_for(self, request: Request) -> Size {
@@ -140,41 +180,62 @@ pub fn BuildList.awarded_for(self, request: Request) -> Size {
 }
 
 // How many more cars may have this option.
-pub fn BuildList.left_of(self, option: Str) -> u32 { @options_left[option] }
+pub fn BuildList.left_of(self, option: Str) -> u32 { @options_left[option].now }
 
-pub fn BuildList.used_up_options(self) -> List<Text> {
-  claim every option, limit in @factory.limits {
-    result.has(option) == (@cars.count(car => has_option(@factory, car, option)) == limit)
+fn BuildList.is_used_up(self, option: Str, purpose: Purpose) -> Bool {
+  match purpose {
+    :customer => @options_left[option].for_orders == 0
+    :showroom => @options_left[option].now == 0
   }
-
-  @options_left.keys().filter(option => @left_of(option) == 0)
 }
 
-// One of this version's options that has run out, or none if the version can be built.
-pub fn BuildList.shortage(self, version: Str) -> read Text? {
-  proved require @factory.versions.has(version)
-  claim (result is none) == @can_build(version)
-  claim if result is some(option) { @is_ruled_out_by(version, option) }
+// The options that no award for this purpose can have.
+pub fn BuildList.used_up_options(self, purpose: Purpose) -> List<Text> {
+  claim every option, limit in @factory.limits {
+    result.has(option) == (@used_against(purpose, option) == limit)
+  }
 
-  @factory.versions[version].first_where(option => @options_left[option] == 0)
+  @options_left.keys().filter(option => @is_used_up(option, purpose))
+}
+
+// One of this version's options that has run out for this purpose, or none if there isn't one.
+pub fn BuildList.shortage(self, version: Str, purpose: Purpose) -> read Text? {
+  proved require @factory.versions.has(version)
+  claim (result is none) == @can_build(version, purpose)
+  claim if result is some(option) { @is_ruled_out_by(version, purpose, option) }
+
+  @factory.versions[version].first_where(option => @is_used_up(option, purpose))
 }
 
 pub fn BuildList.has_free_car(self) -> Bool {
-  claim result or every dealer: Int { not @has_car_for(dealer) }
+  claim result == (@cars.size < @factory.production or any car in @cars { car.award is none })
 
   not @returned.is_empty() or @cars.size < @factory.production
 }
 
-// The position of the next car for this dealer: one that others declined, or else a new one.
-pub fn BuildList.free_car_for(self, dealer: Size) -> Size? {
-  claim (result is not none) == @has_car_for(dealer)
+// Whether any car could go to this purpose. An order may have one that's a showroom's for now.
+pub fn BuildList.has_cars_for(self, purpose: Purpose) -> Bool {
+  claim result or every dealer: Int { not @has_car_for(dealer, purpose) }
+  claim if purpose is :customer {
+    result == (@cars.count(car => is_for_customer(car)) < @factory.production)
+  }
+
+  match purpose {
+    :customer => @customers_cars < @factory.production
+    :showroom => @has_free_car()
+  }
+}
+
+// The position of the next car for this dealer: one that was taken back, or else a new one.
+pub fn BuildList.free_car_for(self, dealer: Size, purpose: Purpose) -> Size? {
+  claim (result is not none) == @has_free_car_for(dealer, purpose)
   claim if result is some(at) {
     at < @factory.production
-      and (at == @cars.size or (at < @cars.size and is_free_for(@cars[at], dealer)))
+      and (at == @cars.size or (at < @cars.size and is_free_for(@cars[at], dealer, purpose)))
   }
 
   for at in @returned {
-    if not @cars[at].was_declined_by(dealer) { return at }
+    if purpose is :customer or not @cars[at].was_declined_by(dealer) { return at }
   }
 
   if @cars.size < @factory.production { @cars.size } else { none }
@@ -183,9 +244,9 @@ pub fn BuildList.free_car_for(self, dealer: Size) -> Size? {
 // Awards the car that `free_car_for` named.
 pub fn BuildList.assign(edit self, at: Size, take award: Award) {
   require at < @factory.production, at == @cars.size or @cars[at].award is none
-  proved require @factory.versions.has(award.version) and @can_build(award.version)
+  proved require @factory.versions.has(award.version) and @can_build(award.version, :showroom)
   proved require at == @cars.size
-    or (at < @cars.size and is_free_for(@cars[at], award.request.dealer))
+    or (at < @cars.size and is_free_for(@cars[at], award.request.dealer, award.request.purpose))
 
   claim identical(@factory, old @factory)
   claim @cars.size == max(old @cars.size, at + 1) and @cars[at].award == old award
@@ -202,18 +263,26 @@ pub fn BuildList.assign(edit self, at: Size, take award: Award) {
 
   // An award never makes room for another.
   claim every version: Text {
-    if @can_build(version) { (old self).can_build(version) }
+    every purpose: Purpose {
+      if @can_build(version, purpose) { (old self).can_build(version, purpose) }
+    }
   }
 
   claim every dealer: Int {
-    if @has_car_for(dealer) { (old self).has_car_for(dealer) }
+    every purpose: Purpose {
+      if @has_car_for(dealer, purpose) { (old self).has_car_for(dealer, purpose) }
+    }
   }
 
   options = @factory.versions[award.version]
+  is_order = award.request.purpose is :customer
   for option, edit left in @options_left {
-    if options.has(option) { left -= 1 }
+    if not options.has(option) { continue }
+    left.now -= 1
+    if is_order { left.for_orders -= 1 }
   }
 
+  if is_order { @customers_cars += 1 }
   @awarded.get_or_insert(award.request, 0) += 1
   if at == @cars.size {
     @cars.push(Car { award })
@@ -248,10 +317,14 @@ pub fn BuildList.take_back(edit self, at: Size, take cause: Cause) {
 
   award = @cars[at].award.take() else panic("only an awarded car is taken back")
   options = @factory.versions[award.version]
+  is_order = award.request.purpose is :customer
   for option, edit left in @options_left {
-    if options.has(option) { left += 1 }
+    if not options.has(option) { continue }
+    left.now += 1
+    if is_order { left.for_orders += 1 }
   }
 
+  if is_order { @customers_cars -= 1 }
   @awarded[award.request] -= 1
   @cars[at].declined.push(award)
   @cars[at].history.push(Loss { request: award.request, version: award.version, cause })
