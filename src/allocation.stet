@@ -1,12 +1,12 @@
 // Shares a month's cars among the dealers, one car at a time. Start with `allocate`.
-part allocation_terms
+part allocation_terms, changes
 
 import ./build_list {
-  Award, BuildList, Car, Purpose, Request, fills, has_option, is_for_customer, is_free_for,
-  needs_option,
+  Award, BuildList, Car, Cause, Purpose, Request, fills, has_option, is_for_customer, needs_option,
 }
 import ./line { Line }
 import ./month { Dealer, Factory, Month, Order }
+import ./recall { Showrooms }
 import ./supply { Standing }
 
 pub type Allocation {
@@ -43,11 +43,14 @@ pub type Allocation {
       and (@knows_what_orders_used() or not (old self).knows_what_orders_used())
   }
 
-// Why a car can't be declined.
+// Why a decline or another change can't be made.
 pub table Refusal | message: Str {
   no_such_car     | "it isn't on the build list"
   not_theirs      | "it isn't awarded to that dealer"
   customers_car   | "it fills a customer's order"
+  no_such_dealer  | "no dealer has that name"
+  no_such_version | "the factory has no such version"
+  id_was_used     | "that order id has already been used"
 }
 
 // Why a customer's order has no car.
@@ -94,11 +97,15 @@ pub fn allocate(plan: Month) -> Allocation {
     list: BuildList(plan.factory),
   }
 
-  allocation.share(:customer)
-  proof orders_were_served(allocation)
-  allocation.used_up_by_orders = allocation.list.used_up_options(:customer)
-  allocation.share(:showroom)
+  allocation.settle()
   allocation
+}
+
+// Serves the verified orders that wait, and then shares what's free among the showrooms.
+fn Allocation.settle(edit self) {
+  @share(:customer)
+  @used_up_by_orders = @list.used_up_options(:customer)
+  @share(:showroom)
 }
 
 // Takes back a showroom car, by its number from 1, and offers it to the other dealers. Its dealer
@@ -224,6 +231,7 @@ fn Allocation.share(edit self, purpose: Purpose) {
 
   var queue = Line(@standings)
   var bookmarks = Map<Size, Bookmark>()  // by dealer, so that no award rereads a long list
+  var showrooms: Showrooms? = none
   while @list.has_cars_for(purpose) {
     decreases (@list.factory.production - @list.award_count(), queue.waiting().size)
 
@@ -242,11 +250,14 @@ fn Allocation.share(edit self, purpose: Purpose) {
 
     // Awards only use things up, so a dealer that can't take a car now needn't be asked again.
     award = @best_offer(neediest.dealer, purpose, start) else continue
-    car = @list.free_car_for(neediest.dealer, purpose) else continue
+    if purpose is :showroom and @list.free_car_for(neediest.dealer, purpose) is none { continue }
     spec before = self
-    @give(car, award)
+    losers = @give(award, edit showrooms)
     proof bookmarks_stay_true(before, self, award.request)
     queue.rejoin(@standings[neediest.dealer])
+    for loser in losers {
+      if loser != neediest.dealer { queue.move_up(@standings[loser]) }
+    }
 
     // When an option runs out, it may become the shortage to name for what was passed over.
     if @list.shortage(award.version, purpose) is none {
@@ -260,13 +271,10 @@ fn Allocation.share(edit self, purpose: Purpose) {
   }
 }
 
-// Every award is made here, so these conditions hold for each one.
-fn Allocation.give(edit self, at: Size, award: Award) {
+// Every award is made here, so these conditions hold for each one. It returns the dealers that lost
+// a showroom car to make room for it.
+fn Allocation.give(edit self, award: Award, edit showrooms: Showrooms?) -> List<Size> {
   proved require @can_award(award.request)
-  proved require at < @list.factory.production
-  proved require at == @list.cars.size
-    or (at < @list.cars.size
-      and is_free_for(@list.cars[at], award.request.dealer, award.request.purpose))
   proved require asked_version(@dealers, award.request) == award.version
 
   proved require @is_explained_truly(award)
@@ -280,7 +288,7 @@ fn Allocation.give(edit self, at: Size, award: Award) {
   }
 
   claim @only_adds_to(old self)
-  claim @list.cars[at].award == award
+  claim any car in @list.cars { car.award == award }
   claim @list.award_count() == (old @list).award_count() + 1
   claim every dealer, standing in old @standings {
     dealer == award.request.dealer or @standings[dealer] == standing
@@ -292,11 +300,14 @@ fn Allocation.give(edit self, at: Size, award: Award) {
     @has_only_orders()
   }
 
+  losers = if award.request.purpose is :customer { @make_room(award, edit showrooms) } else { [] }
+  at = @list.free_car_for(award.request.dealer, award.request.purpose) else panic("a car is free")
   @list.assign(at, award)
   @standings[award.request.dealer].cars += 1
   proof stays_crowded_out(old @list, @list)
   prove if (old self).puts_orders_first() { @puts_orders_first() }
   prove every request: Request { (old self).can_award(request) or not @can_award(request) }
+  losers
 }
 
 // The first of a dealer's orders or choices that it still wants and that can be built.

@@ -17,7 +17,9 @@ pub data Award {
 }
 
 // Why a car was taken from a dealer.
-pub type Cause = declined
+pub type Cause =
+  | declined
+  | order(Request)  // this order lacked room
 
 // An award that a car once had, and why it ended.
 pub data Loss { request: Request, version: Text, cause: Cause }
@@ -308,12 +310,15 @@ pub fn BuildList.take_back(edit self, at: Size, take cause: Cause) {
   claim identical(@factory, old @factory)
   claim @cars.size == old @cars.size and @cars[at].award is none
   claim (old @cars)[at].award is some(award)
-    and @cars[at].declined == (old @cars)[at].declined + [award]
+    and @cars[at].declined
+      == (old @cars)[at].declined + if old cause is :declined { [award] } else { [] }
     and @cars[at].history
       == (old @cars)[at].history
         + [Loss { request: award.request, version: award.version, cause: old cause }]
   claim every other, car in old @cars { other == at or @cars[other] == car }
-  claim (old @cars)[at].award is some(award) and @adds_decline_to(old self, award)
+  claim if old cause is :declined {
+    (old @cars)[at].award is some(award) and @adds_decline_to(old self, award)
+  }
 
   award = @cars[at].award.take() else panic("only an awarded car is taken back")
   options = @factory.versions[award.version]
@@ -326,7 +331,7 @@ pub fn BuildList.take_back(edit self, at: Size, take cause: Cause) {
 
   if is_order { @customers_cars -= 1 }
   @awarded[award.request] -= 1
-  @cars[at].declined.push(award)
+  if cause is :declined { @cars[at].declined.push(award) }
   @cars[at].history.push(Loss { request: award.request, version: award.version, cause })
   @returned.push_back(at)
 }

@@ -52,6 +52,12 @@ pub fn Line.rejoin(edit self, standing: Standing) {
   @heap.push(standing, comes_before)
 }
 
+// Gives a dealer that has lost a car its new place.
+pub fn Line.move_up(edit self, standing: Standing) {
+  @heap.retain(other => other.dealer != standing.dealer, comes_before)
+  @rejoin(standing)
+}
+
 // The ranking and its tie-breaks have no cycles.
 proof fn can_be_ranked(standings: [Standing]) {
   claim is_strict_weak_order(standings, comes_before)

@@ -27,8 +27,10 @@ pub fn explain(outcome: Allocation, car: Car) -> Text {
 
 fn explain_loss(dealers: [Dealer], loss: Loss) -> Text {
   dealer = dealers[loss.request.dealer]
+  taken = "taken from {dealer.name} as {loss.version}"
   match loss.cause {
     :declined => "declined by {dealer.name} as {loss.version}"
+    :order(request) => "{taken} for {describe_request(dealers[request.dealer], request)}"
   }
 }
 
@@ -69,10 +71,13 @@ fn car_rows(outcome: Allocation) -> Rows {
   rows
 }
 
-fn untaken_car_rows(outcome: Allocation) -> Rows {
+// The free cars whose last event was a decline, or else the other free cars.
+fn untaken_car_rows(outcome: Allocation, was_declined: Bool) -> Rows {
   var rows: Rows = [["Car", "Why"]]
   for at, car in outcome.list.cars {
-    if car.award is none { rows.push(["{at + 1}", explain(outcome, car)]) }
+    if car.award is none and (car.history.last()?.cause == :declined) == was_declined {
+      rows.push(["{at + 1}", explain(outcome, car)])
+    }
   }
 
   rows
@@ -137,9 +142,12 @@ fn section(title: Str, rows: Rows, alignments: [Align] = []) -> Text {
 pub fn to_text(outcome: Allocation) -> Text {
   awarded = outcome.list.cars.count(car => car.award is not none)
   production = Int(outcome.list.factory.production)
+  declined = untaken_car_rows(outcome, was_declined: true)
+  freed = untaken_car_rows(outcome, was_declined: false)
   "Awarded {awarded.with_commas()} of {production.with_noun("car")}.\n"
     + section("Build list", car_rows(outcome), [:right])
-    + section("Declined, and no other dealer can take them", untaken_car_rows(outcome), [:right])
+    + section("Declined, and no other dealer can take them", declined, [:right])
+    + section("Freed, and no dealer can take them", freed, [:right])
     + section("Orders still waiting", waiting_order_rows(outcome))
     + section("Dealers", dealer_rows(outcome), [:left, :right, :right, :right])
     + section("Scarce options", option_rows(outcome), [:left, :right, :right])

@@ -1,0 +1,47 @@
+// Changes to a list that's already out. Each is checked before anything is edited.
+part of allocation
+
+// Adds a verified order to the end of a dealer's list, and serves it if it can be built.
+pub fn Allocation.add_order(edit self, dealer_name: Str, id: Str, version: Str) fails Refusal {
+  dealer = @dealers.find_where(one => one.name == dealer_name) else fail Refusal.no_such_dealer
+  if @find_order(id) is not none { fail Refusal.id_was_used }
+  if not @list.factory.versions.has(version) { fail Refusal.no_such_version }
+
+  @dealers[dealer].orders.push(Order { id, version, verified: true })
+  @settle()
+}
+
+fn Allocation.find_order(self, id: Str) -> Request? {
+  for dealer, one in @dealers {
+    if one.orders.find_where(order => order.id == id) is some(position) {
+      return Request { dealer, purpose: :customer, position }
+    }
+  }
+
+  none
+}
+
+// Takes back showroom cars until an order has its options and a free car. It returns the dealers
+// that lost one. `showrooms` is filled in when it's first needed.
+fn Allocation.make_room(edit self, award: Award, edit showrooms: Showrooms?) -> List<Size> {
+  var losers = List<Size>()
+  while @list.shortage(award.version, :showroom) is not none or not @list.has_free_car() {
+    options = @list.factory.versions[award.version]
+    lacking = @list.used_up_options(:showroom).filter(option => options.has(option))
+    var held = showrooms.take() else Showrooms(@list, @dealers.size)
+    at = held.take_for_order(@list, @standings, award.request.dealer, lacking)
+      else panic("a showroom car is in the way")
+    showrooms = held
+    losers.push(@take_back(at, :order(award.request)))
+  }
+
+  losers
+}
+
+// Takes back a car that wasn't declined, and returns the dealer that had it.
+fn Allocation.take_back(edit self, at: Size, take cause: Cause) -> Size {
+  dealer = @list.cars[at].award?.request.dealer else panic("only an awarded car is taken back")
+  @list.take_back(at, cause)
+  @standings[dealer].cars -= 1
+  dealer
+}

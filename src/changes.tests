@@ -1,0 +1,122 @@
+// The ticket's cases for changing a list that's already out, and some harder ones.
+import ./allocation { Allocation, allocate }
+import ./month { Month }
+import ./report
+import ./samples { dealer_named, factory, month_of, ordered, wants }
+
+const march_json: [u8] = embed "../demo/march.json"
+
+fn march() -> Allocation { allocate(Month.from_json(march_json)) }
+
+fn three_dealers() -> Allocation {
+  allocate(month_of(factory(2, red: 1), [
+    dealer_named("Ashby", sold: 1, choices: [wants(1, "Base")]),
+    dealer_named("Brook", sold: 30, in_stock: 5, choices: [wants(1, "Sport")]),
+    dealer_named("Cole", sold: 30, in_stock: 9),
+  ]))
+}
+
+// The report's lines, with one space between columns.
+fn lines_of(outcome: Allocation) -> List<Text> {
+  report.to_text(outcome).lines().map(line => line.words().list().join(" "))
+}
+
+// Each car that isn't as it was, as in "4 Brook Base choice 2".
+fn moved(before: Allocation, after: Allocation) -> List<Text> {
+  var cars = List<Text>()
+  for at, car in after.list.cars {
+    if before.list.cars.get(at) == car { continue }
+    cars.push(
+      if car.award is some(award) {
+        dealer = after.dealers[award.request.dealer]
+        request = match award.request.purpose {
+          :customer => dealer.orders[award.request.position].id
+          :showroom => "choice {award.request.position + 1}"
+        }
+
+        "{at + 1} {dealer.name} {award.version} {request}"
+      } else {
+        "{at + 1} free"
+      }
+    )
+  }
+
+  cars
+}
+
+fn why(outcome: Allocation, car: Int) -> Text {
+  report.explain(outcome, outcome.list.cars[car - 1])
+}
+
+test "a late order takes one car, from the dealer that can best spare it" {
+  var outcome = march()
+  outcome.add_order("Cole", "C-6", "Base")
+  expect moved(march(), outcome) == ["10 Cole Base C-6"]
+  expect why(outcome, 10)
+    == "lowest supply, 52.5 days (7 cars, 4 sold in 30 days); "
+      + "no sunroof left for an earlier order; taken from Brook as Base for order C-6"
+  expect lines_of(outcome).has("Brook 1 1 8.0") and lines_of(outcome).has("Cole 2 0 60.0")
+}
+
+test "a dealer gives up its own car first, and is ranked as it was before that" {
+  var outcome = march()
+  outcome.add_order("Ashby", "A-1", "Base")
+  expect moved(march(), outcome) == ["7 Ashby Base A-1"]
+  expect why(outcome, 7)
+    == "lowest supply, 5.0 days (4 cars, 8 sold in 10 days); taken from Ashby as Eco for order A-1"
+  expect lines_of(outcome).has("hybrid 3 4")
+}
+
+test "a dealer's order can get the car that it declined" {
+  var outcome = march()
+  outcome.decline(4, "Ashby")
+  outcome.add_order("Ashby", "A-1", "Sport")
+  expect moved(march(), outcome) == ["4 Ashby Sport A-1"]
+  expect why(outcome, 4)
+    == "lowest supply, 3.8 days (3 cars, 8 sold in 10 days); "
+      + "declined by Ashby as Sport; taken from Brook as Sport for order A-1"
+}
+
+test "dealers are compared as they'd be without the car" {
+  var outcome = three_dealers()
+  outcome.add_order("Cole", "C-1", "Base")
+  expect moved(three_dealers(), outcome) == ["2 Cole Base C-1"]
+}
+
+test "an order takes one car with both of its options, and not two of its own dealer's" {
+  before = allocate(month_of(factory(3, hybrid: 2, red: 2), [
+    dealer_named("A", choices: [wants(1, "Top")]),
+    dealer_named("B", in_stock: 9, choices: [wants(1, "Eco"), wants(1, "Sport")]),
+  ]))
+  var outcome = copy before
+  outcome.add_order("B", "1", "Top")
+  expect moved(before, outcome) == ["1 B Top 1"]
+}
+
+test "an option that a version lists twice is lacked once" {
+  var plant = factory(2, hybrid: 1, red: 1)
+  plant.versions["Top"] = ["red", "red", "hybrid"]
+  before = allocate(month_of(plant, [
+    dealer_named("A", choices: [wants(1, "Sport")]),
+    dealer_named("B", in_stock: 9, choices: [wants(1, "Eco")]),
+  ]))
+  var outcome = copy before
+  outcome.add_order("B", "1", "Top")
+  expect moved(before, outcome) == ["1 free", "2 B Top 1"]
+  expect lines_of(outcome).has("Freed, and no dealer can take them")
+}
+
+test "an order that other customers crowd out takes nothing" {
+  var outcome = march()
+  outcome.add_order("Dale", "D-1", "Top")
+  expect moved(march(), outcome).is_empty()
+  expect lines_of(outcome).has("D-1 Dale Top no sunroof left after other orders")
+}
+
+test "a refused order changes nothing" {
+  var outcome = march()
+  expect outcome.add_order("cole", "C-6", "Base") fails :no_such_dealer
+  expect outcome.add_order("Cole", each("B-17", "C-5"), "Base") fails :id_was_used
+  expect outcome.add_order("Cole", "C-6", "Van") fails :no_such_version
+  expect lines_of(outcome) == lines_of(march())
+}
