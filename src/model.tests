@@ -9,11 +9,13 @@ import ./samples { dealer_named, factory, month_of, ordered, wants }
 
 data Want { dealer: Int, is_order: Bool, position: Int, version: Text }
 data Decline { car: Int, dealer: Int, version: Text }
+data Event { car: Int, words: Text }
 
 data Model {
   plan: Month,
   cars: List<Want?> = [],
   declines: List<Decline> = [],
+  events: List<Event> = [],         // each time that a car became free, oldest first
   reasons: Map<Int, Text> = Map(),  // for each car's latest award, written just before it was made
 }
 
@@ -53,8 +55,8 @@ fn Model.cars_at(self, dealer: Int) -> Int {
   @cars.count(car => car?.dealer == dealer) + own.in_stock + own.in_transit
 }
 
-fn Model.place_in_line(self, dealer: Int) -> (F64, Int, Int, Int) {
-  cars = @cars_at(dealer)
+fn Model.place_in_line(self, dealer: Int, fewer: Int = 0) -> (F64, Int, Int, Int) {
+  cars = @cars_at(dealer) - fewer
   supply = if cars == 0 { 0.0 } else { F64(cars) / F64(@speed(dealer)) }
   (supply, -@speed(dealer), cars, dealer)
 }
@@ -68,7 +70,24 @@ fn Model.lacking(self, version: Str, cars: [Want?]) -> List<Text> {
   @plan.factory.versions[version].filter(one => @used(one, cars) >= @plan.factory.limits[one])
 }
 
-fn Model.can_build(self, version: Str) -> Bool { @lacking(version, @cars).is_empty() }
+fn Model.customers_cars(self) -> List<Want?> { @cars.filter(car => car?.is_order == true) }
+
+fn Model.lacking_for(self, want: Want) -> List<Text> {
+  if want.is_order {
+    @lacking(want.version, @customers_cars())
+  } else {
+    @lacking(want.version, @cars)
+  }
+}
+
+fn Model.can_have(self, want: Want) -> Bool {
+  @lacking_for(want).is_empty()
+    and if want.is_order {
+      @customers_cars().size < @plan.factory.production
+    } else {
+      @car_for(want) is not none
+    }
+}
 
 fn Model.open_wants(self) -> List<Want> {
   var open = List<Want>()
@@ -88,22 +107,66 @@ fn Model.open_wants(self) -> List<Want> {
   open
 }
 
-fn Model.car_for(self, dealer: Int) -> Int? {
+fn Model.car_for(self, want: Want) -> Int? {
   List
     .filled_by(@plan.factory.production, car => Int(car))
     .filter(car => car >= @cars.size or @cars[car] is none)
-    .filter(car => not @declines.any(past => past.car == car and past.dealer == dealer))
-    .min_by(car => @declines.find_last_where(past => past.car == car) else (@declines.size + car))
+    .filter(
+      car => want.is_order
+        or not @declines.any(past => past.car == car and past.dealer == want.dealer)
+    )
+    .min_by(car => @events.find_last_where(past => past.car == car) else (@events.size + car))
+}
+
+// The cars that have a dealer, each with its position.
+fn Model.awards(self) -> List<(Int, Want)> {
+  List.filled_by(@cars.size, at => Int(at)).filter_map(at => @cars[at].map(want => (at, want)))
+}
+
+fn Model.free(edit self, car: Int, words: Str) {
+  @cars[car] = none
+  @events.push(Event { car, words })
+}
+
+fn Model.decline(edit self, car: Int, want: Want) {
+  @declines.push(Decline { car, dealer: want.dealer, version: want.version })
+  @free(car, "declined by {@plan.dealers[want.dealer].name} as {want.version}")
+}
+
+fn Model.take_one_of(edit self, choices: [(Int, Want)], why: Str) {
+  (car, want) = choices.max_by(((at, one)) => (@place_in_line(one.dealer, 1), one.position, at))
+    else panic("some car is in the way")
+  @free(car, "taken from {@plan.dealers[want.dealer].name} as {want.version} {why}")
+}
+
+fn Model.make_room(edit self, order: Want) {
+  while not @lacking(order.version, @cars).is_empty() or @car_for(order) is none {
+    lacking = @lacking(order.version, @cars)
+    showroom = @awards().filter(((_, want)) => not want.is_order)
+    helps = showroom.map(
+      ((_, want)) => (
+        lacking.count(option => @plan.factory.versions[want.version].has(option)),
+        want.dealer == order.dealer,
+      )
+    )
+    var best = List<(Int, Want)>()
+    for at, award in showroom {
+      if helps.max() == helps[at] { best.push(award) }
+    }
+
+    @take_one_of(best, "for order {@plan.dealers[order.dealer].orders[order.position].id}")
+  }
 }
 
 fn Model.award_all(edit self) {
   loop {
-    possible =
-      @open_wants().filter(want => @can_build(want.version) and @car_for(want.dealer) is not none)
+    possible = @open_wants().filter(want => @can_have(want))
     best = possible.min_by(want => (not want.is_order, @place_in_line(want.dealer), want.position))
       else return
-    car = @car_for(best.dealer) else panic("a possible want has a car")
-    @reasons[car] = @reason_for(best)
+    reason = @reason_for(best)
+    if best.is_order { @make_room(best) }
+    car = @car_for(best) else panic("a possible want has a car")
+    @reasons[car] = reason
     if car == @cars.size { @cars.push(best) } else { @cars[car] = best }
   }
 }
@@ -125,7 +188,7 @@ fn Model.reason_for(self, want: Want) -> Text {
   var shortages = List<Text>()
   for other in @open_wants() {
     if other.dealer != want.dealer or other.is_order != want.is_order { continue }
-    if other.position < want.position { shortages.push_unique(@lacking(other.version, @cars)[0]) }
+    if other.position < want.position { shortages.push_unique(@lacking_for(other)[0]) }
   }
 
   cars = @cars_at(want.dealer).with_noun("car")
@@ -141,7 +204,7 @@ fn Model.reason_to_wait(self, order: month.Order) -> Text {
     return "the factory has no {option} this month"
   }
 
-  for_orders = @cars.filter(car => car?.is_order == true)
+  for_orders = @customers_cars()
   if @lacking(order.version, for_orders).first() is some(option) {
     return "no {option} left after other orders"
   }
@@ -151,10 +214,8 @@ fn Model.reason_to_wait(self, order: month.Order) -> Text {
   "other orders took all the production"
 }
 
-fn Model.declines_of(self, car: Int) -> List<Text> {
-  @declines
-    .filter(past => past.car == car)
-    .map(past => "declined by {@plan.dealers[past.dealer].name} as {past.version}")
+fn Model.history_of(self, car: Int) -> List<Text> {
+  @events.filter(past => past.car == car).map(past => past.words)
 }
 
 fn section(title: Str, headings: Str, rows: List<Text>) -> List<Text> {
@@ -162,8 +223,9 @@ fn section(title: Str, headings: Str, rows: List<Text>) -> List<Text> {
 }
 
 fn Model.car_sections(self) -> List<Text> {
-  var built = List<Text>(), untaken = List<Text>()
+  var built = List<Text>(), declined = List<Text>(), freed = List<Text>()
   for at, car in @cars {
+    history = @history_of(at)
     if car is some(want) {
       own = @plan.dealers[want.dealer]
       request = if want.is_order {
@@ -172,15 +234,18 @@ fn Model.car_sections(self) -> List<Text> {
         "choice {want.position + 1}"
       }
 
-      why = ([@reasons[at]] + @declines_of(at)).join("; ")
+      why = ([@reasons[at]] + history).join("; ")
       built.push("{at + 1} {own.name} {want.version} {request} {why}")
+    } else if history[history.size - 1].starts_with("declined") {
+      declined.push("{at + 1} {history.join("; ")}")
     } else {
-      untaken.push("{at + 1} {@declines_of(at).join("; ")}")
+      freed.push("{at + 1} {history.join("; ")}")
     }
   }
 
   section("Build list", "Car Dealer Version For Why", built)
-    + section("Declined, and no other dealer can take them", "Car Why", untaken)
+    + section("Declined, and no other dealer can take them", "Car Why", declined)
+    + section("Freed, and no dealer can take them", "Car Why", freed)
 }
 
 fn Model.dealer_sections(self) -> List<Text> {
@@ -266,8 +331,7 @@ test "the library agrees with the model, before and after each decline" {
       want = model.cars[car] else continue
       if want.is_order { continue }
       real.decline(car + 1, "{want.dealer}")
-      model.declines.push(Decline { car, dealer: want.dealer, version: want.version })
-      model.cars[car] = none
+      model.decline(car, want)
       model.award_all()
       expect cars_of(real) == model.cars
       expect report_lines_of(real) == model.report_lines()
@@ -276,4 +340,52 @@ test "the library agrees with the model, before and after each decline" {
   }
 
   expect declined > 2_000
+}
+
+// Makes one change in both, and leaves it to the caller to have the model award cars.
+fn make_random_change(edit rng: random.Rng, edit model: Model, edit real: Allocation) {
+  match rng.below(2) {
+    0 => {
+      (car, want) = rng.choice(model.awards().filter(((_, one)) => not one.is_order)) else return
+      real.decline(car + 1, "{want.dealer}")
+      model.decline(car, want)
+    }
+    else => {
+      dealer = rng.below(model.plan.dealers.size)
+      id = "{dealer}-{model.plan.dealers[dealer].orders.size}"
+      version = version_names[rng.below(4)]
+      real.add_order("{dealer}", id, version)
+      model.plan.dealers[dealer].orders.push(ordered(id, version))
+    }
+  }
+}
+
+test "the library agrees with the model after each change" {
+  set_time_limit(120s)
+
+  var rng = random.new(each(2, 3)), events = List<Event>()
+  for _ in 0..3_000 {
+    var model = Model { plan: random_month(edit rng, 10) }
+
+    // With a third option, there's a choice of how many lacking options a car has.
+    model.plan.factory.limits["sunroof"] = u32(rng.below(6))
+    for version in ["Eco", "Sport", "Top"] {
+      if rng.below(2) == 0 { model.plan.factory.versions[version].push("sunroof") }
+    }
+
+    var real = allocate(model.plan)
+    model.award_all()
+    for _ in 0..15 {
+      make_random_change(edit rng, edit model, edit real)
+      model.award_all()
+      expect cars_of(real) == model.cars
+      expect report_lines_of(real) == model.report_lines()
+    }
+
+    events.append(model.events)
+  }
+
+  for words in ["declined", "for order"] {
+    expect events.count(event => event.words.contains(words)) > 300
+  }
 }
