@@ -14,7 +14,7 @@ pub type Allocation {
   pub readonly standings: List<Standing>,  // one for each dealer, counting its awards
   pub readonly list: BuildList,
   pub readonly used_up_by_orders: List<Text> = [],  // the options that no showroom could have
-  withdrawn: Set<Request> = Set(),  // choices of a version that their dealer has declined
+  withdrawn: Set<Request> = Set(),  // cancelled orders, and choices of a declined version
 }
   // Nobody gets more cars than it asked for, or a version that it didn't ask for.
   claim every request: Request {
@@ -24,12 +24,19 @@ pub type Allocation {
     if car.award is some(award) { asked_version(@dealers, award.request) == award.version }
   }
   claim every dealer in @dealers { @list.factory.offers_all_of(dealer) }
-  // A choice is closed exactly when its own dealer has declined that version. No order ever is.
+  // A choice is closed exactly when its own dealer has declined that version.
   claim every request: Request {
-    @withdrawn.has(request)
-      == (request.purpose is :showroom
-        and asked_version(@dealers, request) is some(version)
-        and @list.has_decline(request.dealer, version))
+    request.purpose is :customer
+      or @withdrawn.has(request)
+        == (asked_version(@dealers, request) is some(version)
+          and @list.has_decline(request.dealer, version))
+  }
+  // A cancelled order stays on its dealer's list, so that its id stays used, but it has no car.
+  claim every request: Request {
+    if request.purpose is :customer and @withdrawn.has(request) {
+      asked_version(@dealers, request) is not none
+        and @list.cars.count(car => fills(car, request)) == 0
+    }
   }
   // A dealer's supply counts exactly its stock, its cars in transit and its awards.
   claim @standings.size == @dealers.size and every at, dealer in @dealers {
@@ -44,17 +51,21 @@ pub type Allocation {
   }
 
 // Why a decline or another change can't be made.
-pub table Refusal | message: Str {
-  no_such_car     | "it isn't on the build list"
-  not_theirs      | "it isn't awarded to that dealer"
-  customers_car   | "it fills a customer's order"
-  no_such_dealer  | "no dealer has that name"
-  no_such_version | "the factory has no such version"
-  id_was_used     | "that order id has already been used"
+pub table Refusal  | message: Str {
+  no_such_car      | "it isn't on the build list"
+  not_theirs       | "it isn't awarded to that dealer"
+  customers_car    | "it fills a customer's order"
+  no_such_dealer   | "no dealer has that name"
+  no_such_version  | "the factory has no such version"
+  id_was_used      | "that order id has already been used"
+  no_such_order    | "no order has that id"
+  already_verified | "the order is already verified"
+  order_cancelled  | "the order was cancelled"
 }
 
 // Why a customer's order has no car.
 pub type Wait =
+  | cancelled
   | unverified
   | option_unavailable(Text)  // its limit is 0
   | orders_took_option(Text)
@@ -192,9 +203,11 @@ pub fn Allocation.why_waiting(self, dealer: Size, position: Size) -> Wait? {
   claim (result is none)
     == any car in @list.cars { fills(car, Request { dealer, purpose: :customer, position }) }
 
+  claim (result == :cancelled) == @withdrawn.has(Request { dealer, purpose: :customer, position })
+
   // Both conditions hold of every allocation that a caller can have.
   claim if @puts_orders_first() and @knows_what_orders_used() and result is some(wait) {
-    is_real_reason(@list, @dealers[dealer].orders[position], wait)
+    wait is :cancelled or is_real_reason(@list, @dealers[dealer].orders[position], wait)
   }
 
   // Other orders are blamed only if this one would have had a car without them.
@@ -204,7 +217,9 @@ pub fn Allocation.why_waiting(self, dealer: Size, position: Size) -> Wait? {
     }
   }
 
-  if @list.awarded_for(Request { dealer, purpose: :customer, position }) > 0 { return none }
+  request = Request { dealer, purpose: :customer, position }
+  if @list.awarded_for(request) > 0 { return none }
+  if @withdrawn.has(request) { return :cancelled }
   order = @dealers[dealer].orders[position]
   if not order.verified { return :unverified }
   options = @list.factory.versions[order.version]

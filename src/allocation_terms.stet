@@ -149,8 +149,7 @@ proof fn orders_were_served(allocation: Allocation) {
 // A verified order waits only if it wouldn't fit even with every showroom car removed.
 pub spec fn Allocation.puts_orders_first(self) -> Bool {
   every request: Request {
-    if request.purpose is :customer
-        and @list.cars.count(car => fills(car, request)) < asked_quantity(@dealers, request) {
+    if request.purpose is :customer and @wants_another(request) {
       asked_version(@dealers, request) is some(version) and is_crowded_out_by_orders(@list, version)
     }
   }
@@ -173,6 +172,7 @@ spec fn Allocation.keeps_orders_of(self, before: Allocation) -> Bool {
 // Other orders are only blamed if they took something.
 spec fn is_real_reason(list: BuildList, order: Order, wait: Wait) -> Bool {
   order.verified == (wait is not :unverified) and match wait {
+    :cancelled => false
     :unverified => true
     :option_unavailable(option) =>
       needs_option(list.factory, order.version, option) and list.factory.limits.get(option) == 0

@@ -19,6 +19,7 @@ pub data Award {
 // Why a car was taken from a dealer.
 pub type Cause =
   | declined
+  | cancelled       // its customer's order was
   | order(Request)  // this order lacked room
 
 // An award that a car once had, and why it ended.

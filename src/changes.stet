@@ -11,6 +11,29 @@ pub fn Allocation.add_order(edit self, dealer_name: Str, id: Str, version: Str) 
   @settle()
 }
 
+// Verifies an order, which keeps its place on its dealer's list, and serves it if it can be built.
+pub fn Allocation.verify(edit self, id: Str) fails Refusal {
+  order = @find_order(id) else fail Refusal.no_such_order
+  if @withdrawn.has(order) { fail Refusal.order_cancelled }
+  if @dealers[order.dealer].orders[order.position].verified { fail Refusal.already_verified }
+
+  @dealers[order.dealer].orders[order.position].verified = true
+  @settle()
+}
+
+// Drops an order, and offers any car that it had to other orders, and then to showrooms.
+pub fn Allocation.cancel(edit self, id: Str) fails Refusal {
+  order = @find_order(id) else fail Refusal.no_such_order
+  if @withdrawn.has(order) { fail Refusal.order_cancelled }
+
+  if @list.cars.find_where(car => car.award?.request == order) is some(at) {
+    _ = @take_back(at, :cancelled)
+  }
+
+  @withdrawn.add(order)
+  @settle()
+}
+
 fn Allocation.find_order(self, id: Str) -> Request? {
   for dealer, one in @dealers {
     if one.orders.find_where(order => order.id == id) is some(position) {

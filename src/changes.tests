@@ -120,3 +120,49 @@ test "a refused order changes nothing" {
   expect outcome.add_order("Cole", "C-6", "Van") fails :no_such_version
   expect lines_of(outcome) == lines_of(march())
 }
+
+test "an order that's verified late takes a car with the option that it lacks" {
+  var outcome = march()
+  outcome.verify("C-5")
+  expect moved(march(), outcome) == ["7 Cole Eco C-5"]
+  expect why(outcome, 7).ends_with("; taken from Ashby as Eco for order C-5")
+}
+
+test "a cancelled order's car goes to an order that was waiting" {
+  var outcome = march()
+  outcome.cancel("B-17")
+  expect moved(march(), outcome) == ["1 Cole Top C-3"]
+  expect why(outcome, 1)
+    == "lowest supply, 52.5 days (7 cars, 4 sold in 30 days); order B-17 cancelled"
+  expect lines_of(outcome)
+    .join("\n")
+    .contains("Order Dealer Version Why\nC-5 Cole Eco not verified\n\n")
+  expect outcome.why_waiting(1, 0) == :cancelled
+}
+
+test "an order with no car can be cancelled, and then never gets one" {
+  var outcome = march()
+  outcome.cancel("C-3")
+  outcome.cancel("C-5")
+  expect moved(march(), outcome).is_empty()
+  outcome.cancel("B-17")
+  expect moved(march(), outcome) == ["1 Ashby Sport choice 1"]
+  expect not lines_of(outcome).has("Orders still waiting")
+}
+
+test "a declined car doesn't return to that showroom by way of an order" {
+  var outcome = march()
+  outcome.decline(4, "Ashby")
+  outcome.add_order("Ashby", "A-1", "Sport")
+  outcome.cancel("A-1")
+  expect moved(march(), outcome) == ["4 Brook Sport choice 1"]
+
+  before = lines_of(outcome)
+  expect outcome.cancel("A-1") fails :order_cancelled
+  expect outcome.verify("A-1") fails :order_cancelled
+  expect outcome.add_order("Cole", "A-1", "Base") fails :id_was_used
+  expect outcome.verify("C-4") fails :already_verified
+  expect outcome.verify("C-9") fails :no_such_order
+  expect outcome.cancel("C-9") fails :no_such_order
+  expect lines_of(outcome) == before
+}

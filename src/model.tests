@@ -15,7 +15,8 @@ data Model {
   plan: Month,
   cars: List<Want?> = [],
   declines: List<Decline> = [],
-  events: List<Event> = [],         // each time that a car became free, oldest first
+  events: List<Event> = [],  // each time that a car became free, oldest first
+  cancelled: List<Text> = [],
   reasons: Map<Int, Text> = Map(),  // for each car's latest award, written just before it was made
 }
 
@@ -94,7 +95,7 @@ fn Model.open_wants(self) -> List<Want> {
   for dealer, own in @plan.dealers {
     for position, order in own.orders {
       want = Want { dealer, is_order: true, position, version: order.version }
-      if order.verified and not @cars.has(want) { open.push(want) }
+      if order.verified and not @cars.has(want) and not @cancelled.has(order.id) { open.push(want) }
     }
 
     for position, choice in own.choices {
@@ -254,6 +255,7 @@ fn Model.dealer_sections(self) -> List<Text> {
     awards = @cars.filter_map(car => car).filter(want => want.dealer == dealer)
     for position, order in own.orders {
       if awards.any(want => want.is_order and want.position == position) { continue }
+      if @cancelled.has(order.id) { continue }
       waiting.push("{order.id} {own.name} {order.version} {@reason_to_wait(order)}")
     }
 
@@ -342,13 +344,48 @@ test "the library agrees with the model, before and after each decline" {
   expect declined > 2_000
 }
 
+fn Model.orders(self) -> List<Want> {
+  var orders = List<Want>()
+  for dealer, own in @plan.dealers {
+    for position, order in own.orders {
+      orders.push(Want { dealer, is_order: true, position, version: order.version })
+    }
+  }
+
+  orders
+}
+
 // Makes one change in both, and leaves it to the caller to have the model award cars.
 fn make_random_change(edit rng: random.Rng, edit model: Model, edit real: Allocation) {
-  match rng.below(2) {
+  match rng.below(5) {
     0 => {
       (car, want) = rng.choice(model.awards().filter(((_, one)) => not one.is_order)) else return
       real.decline(car + 1, "{want.dealer}")
       model.decline(car, want)
+    }
+    1 => {
+      order = rng.choice(model.orders()) else return
+      edit own = model.plan.dealers[order.dealer].orders[order.position]
+      if model.cancelled.has(own.id) {
+        expect real.verify(own.id) fails :order_cancelled
+      } else if own.verified {
+        expect real.verify(own.id) fails :already_verified
+      } else {
+        real.verify(own.id)
+        own.verified = true
+      }
+    }
+    2 => {
+      order = rng.choice(model.orders()) else return
+      id = model.plan.dealers[order.dealer].orders[order.position].id
+      if model.cancelled.has(id) {
+        expect real.cancel(id) fails :order_cancelled
+        return
+      }
+
+      real.cancel(id)
+      model.cancelled.push(id)
+      if model.cars.find(order) is some(car) { model.free(car, "order {id} cancelled") }
     }
     else => {
       dealer = rng.below(model.plan.dealers.size)
@@ -385,7 +422,7 @@ test "the library agrees with the model after each change" {
     events.append(model.events)
   }
 
-  for words in ["declined", "for order"] {
+  for words in ["declined", "for order", "cancelled"] {
     expect events.count(event => event.words.contains(words)) > 300
   }
 }

@@ -30,6 +30,7 @@ fn explain_loss(dealers: [Dealer], loss: Loss) -> Text {
   taken = "taken from {dealer.name} as {loss.version}"
   match loss.cause {
     :declined => "declined by {dealer.name} as {loss.version}"
+    :cancelled => "{describe_request(dealer, loss.request)} cancelled"
     :order(request) => "{taken} for {describe_request(dealers[request.dealer], request)}"
   }
 }
@@ -88,6 +89,7 @@ fn waiting_order_rows(outcome: Allocation) -> Rows {
   for at, dealer in outcome.dealers {
     for position, order in dealer.orders {
       wait = outcome.why_waiting(at, position) else continue
+      if wait is :cancelled { continue }
       rows.push([order.id, dealer.name, order.version, explain_wait(wait)])
     }
   }
@@ -97,6 +99,7 @@ fn waiting_order_rows(outcome: Allocation) -> Rows {
 
 fn explain_wait(wait: Wait) -> Text {
   match wait {
+    :cancelled => "cancelled"
     :unverified => "not verified"
     :option_unavailable(option) => "the factory has no {option} this month"
     :orders_took_option(option) => "no {option} left after other orders"
