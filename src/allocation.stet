@@ -6,7 +6,7 @@ import ./build_list {
 }
 import ./line { Line }
 import ./month { Dealer, Factory, Month, Order }
-import ./recall { Showrooms }
+import ./recall { Cut, Showrooms }
 import ./supply { Standing }
 
 pub type Allocation {
@@ -58,6 +58,7 @@ pub table Refusal  | message: Str {
   no_such_dealer   | "no dealer has that name"
   no_such_version  | "the factory has no such version"
   id_was_used      | "that order id has already been used"
+  no_such_option   | "the factory has no such option"
   no_such_order    | "no order has that id"
   already_verified | "the order is already verified"
   order_cancelled  | "the order was cancelled"

@@ -21,6 +21,7 @@ pub type Cause =
   | declined
   | cancelled       // its customer's order was
   | order(Request)  // this order lacked room
+  | cut(Text)       // this option's limit was
 
 // An award that a car once had, and why it ended.
 pub data Loss { request: Request, version: Text, cause: Cause }
@@ -185,6 +186,9 @@ pub fn BuildList.awarded_for(self, request: Request) -> Size {
 // How many more cars may have this option.
 pub fn BuildList.left_of(self, option: Str) -> u32 { @options_left[option].now }
 
+// How many cars have this option.
+pub fn BuildList.used_of(self, option: Str) -> u32 { @factory.limits[option] - @left_of(option) }
+
 fn BuildList.is_used_up(self, option: Str, purpose: Purpose) -> Bool {
   match purpose {
     :customer => @options_left[option].for_orders == 0
@@ -335,4 +339,18 @@ pub fn BuildList.take_back(edit self, at: Size, take cause: Cause) {
   if cause is :declined { @cars[at].declined.push(award) }
   @cars[at].history.push(Loss { request: award.request, version: award.version, cause })
   @returned.push_back(at)
+}
+
+// Raises or cuts an option's limit. Any cars that are over it have to be taken back first.
+pub fn BuildList.set_limit(edit self, option: Str, count: u32) {
+  proved require @factory.limits.has(option) and @used(option) <= count
+
+  limit = @factory.limits[option]
+  left = @options_left[option]
+  @options_left[option] = Left {
+    now: count - (limit - left.now),
+    for_orders: count - (limit - left.for_orders),
+  }
+
+  @factory.limits[option] = count
 }

@@ -34,6 +34,26 @@ pub fn Allocation.cancel(edit self, id: Str) fails Refusal {
   @settle()
 }
 
+// Raises or cuts an option's limit. A cut takes back showrooms' cars before any customer's.
+pub fn Allocation.set_limit(edit self, option: Str, count: u32) fails Refusal {
+  if not @list.factory.limits.has(option) { fail Refusal.no_such_option }
+
+  @cut(option, count, :showroom)
+  @cut(option, count, :customer)
+  @list.set_limit(option, count)
+  @settle()
+}
+
+// Takes back this purpose's cars with an option, until only `count` cars have it or none is left.
+fn Allocation.cut(edit self, option: Str, count: u32, purpose: Purpose) {
+  if @list.used_of(option) <= count { return }
+  var cars = Cut(@list, @standings, option, purpose)
+  while @list.used_of(option) > count {
+    at = cars.take_next() else return
+    _ = @take_back(at, :cut(option))
+  }
+}
+
 fn Allocation.find_order(self, id: Str) -> Request? {
   for dealer, one in @dealers {
     if one.orders.find_where(order => order.id == id) is some(position) {

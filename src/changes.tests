@@ -166,3 +166,68 @@ test "a declined car doesn't return to that showroom by way of an order" {
   expect outcome.cancel("C-9") fails :no_such_order
   expect lines_of(outcome) == before
 }
+
+test "a raised limit serves an order, which may take back two cars" {
+  var outcome = march()
+  outcome.set_limit("sunroof", 2)
+  expect moved(march(), outcome) == ["4 Brook Base choice 2", "7 Cole Top C-3"]
+  expect why(outcome, 4)
+    == "lowest supply, 10.0 days (5 cars, 15 sold in 30 days); "
+      + "no red left for a higher choice; taken from Ashby as Sport for order C-3"
+}
+
+test "a raised limit changes no car that's already awarded" {
+  var outcome = march()
+  outcome.set_limit("red", 3)
+  expect moved(march(), outcome).is_empty()
+  expect lines_of(outcome).has("red 2 3")
+}
+
+test "a cut takes a customer's car only after every showroom's" {
+  var outcome = march()
+  outcome.set_limit("hybrid", 1)
+  expect moved(march(), outcome)
+    == ["2 Cole Base choice 1", "5 Brook Base choice 2", "7 Brook Base choice 2"]
+  expect why(outcome, 7).starts_with("lowest supply, 10.0 days")
+  expect why(outcome, 5).starts_with("lowest supply, 12.0 days")
+  expect why(outcome, 2)
+    == "lowest supply, 45.0 days (6 cars, 4 sold in 30 days); "
+      + "taken from Cole as Eco when hybrid was cut"
+  expect lines_of(outcome).has("C-3 Cole Top no hybrid left after other orders")
+  expect lines_of(outcome).has("C-4 Cole Eco no hybrid left after other orders")
+}
+
+test "a car that was cut is listed as freed, and its dealer can get it again" {
+  var outcome = three_dealers()
+  outcome.set_limit("red", 0)
+  expect lines_of(outcome)[0] == "Awarded 1 of 2 cars."
+  expect report.to_text(outcome).contains("""
+    Freed, and no dealer can take them
+    Car  Why
+      2  taken from Brook as Sport when red was cut
+    """)
+  outcome.set_limit("red", 1)
+  expect moved(three_dealers(), outcome) == ["2 Brook Sport choice 1"]
+  expect why(outcome, 2)
+    == "lowest supply, 5.0 days (5 cars, 30 sold in 30 days); "
+      + "taken from Brook as Sport when red was cut"
+}
+
+test "a dealer that loses a car to one order moves up the line for its own" {
+  var outcome = allocate(month_of(factory(3, red: 0), [
+    dealer_named("A", orders: [ordered("a", "Sport")]),
+    dealer_named("B", in_stock: 3, orders: [ordered("b", "Sport")]),
+    dealer_named("C", orders: [ordered("c", "Sport")], choices: [wants(3, "Base")]),
+  ]))
+  outcome.set_limit("red", 2)
+  expect outcome.why_waiting(2, 0) is none
+  expect outcome.why_waiting(1, 0) == :orders_took_option("red")
+}
+
+test "the largest limit can be set, and an unknown option can't" {
+  var outcome = march()
+  expect outcome.set_limit("blue", 1) fails :no_such_option
+  expect lines_of(outcome) == lines_of(march())
+  outcome.set_limit("red", u32.max_value())
+  expect lines_of(outcome).has("red 2 4294967295")
+}

@@ -140,6 +140,15 @@ fn Model.take_one_of(edit self, choices: [(Int, Want)], why: Str) {
   @free(car, "taken from {@plan.dealers[want.dealer].name} as {want.version} {why}")
 }
 
+fn Model.set_limit(edit self, option: Str, count: u32) {
+  @plan.factory.limits[option] = count
+  while @used(option, @cars) > count {
+    having = @awards().filter(((_, want)) => @plan.factory.versions[want.version].has(option))
+    showroom = having.filter(((_, want)) => not want.is_order)
+    @take_one_of(if showroom.is_empty() { having } else { showroom }, "when {option} was cut")
+  }
+}
+
 fn Model.make_room(edit self, order: Want) {
   while not @lacking(order.version, @cars).is_empty() or @car_for(order) is none {
     lacking = @lacking(order.version, @cars)
@@ -357,7 +366,7 @@ fn Model.orders(self) -> List<Want> {
 
 // Makes one change in both, and leaves it to the caller to have the model award cars.
 fn make_random_change(edit rng: random.Rng, edit model: Model, edit real: Allocation) {
-  match rng.below(5) {
+  match rng.below(7) {
     0 => {
       (car, want) = rng.choice(model.awards().filter(((_, one)) => not one.is_order)) else return
       real.decline(car + 1, "{want.dealer}")
@@ -386,6 +395,12 @@ fn make_random_change(edit rng: random.Rng, edit model: Model, edit real: Alloca
       real.cancel(id)
       model.cancelled.push(id)
       if model.cars.find(order) is some(car) { model.free(car, "order {id} cancelled") }
+    }
+    3 | 4 => {
+      option = model.plan.factory.limits.keys()[rng.below(3)]
+      count = u32(rng.below(8))
+      real.set_limit(option, count)
+      model.set_limit(option, count)
     }
     else => {
       dealer = rng.below(model.plan.dealers.size)
@@ -422,7 +437,7 @@ test "the library agrees with the model after each change" {
     events.append(model.events)
   }
 
-  for words in ["declined", "for order", "cancelled"] {
+  for words in ["declined", "for order", "cancelled", "was cut"] {
     expect events.count(event => event.words.contains(words)) > 300
   }
 }

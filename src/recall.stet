@@ -1,12 +1,44 @@
 // Chooses which car to take back, where several would do. It's taken from the dealer that would
 // rank last with one car fewer: the car furthest down its list, and then the highest-numbered.
-import ./build_list { BuildList }
+import ./build_list { BuildList, Purpose }
 import ./supply { Standing, comes_before }
 
 // Where a dealer would stand if it gave up a car.
 fn without_a_car(standing: Standing) -> Standing {
   Standing { ..standing, cars: standing.cars - 1 }
 }
+
+// A car, its place on its dealer's list, and where that dealer would stand once it was taken.
+data Turn { car: Size, position: Size, standing: Standing }
+
+fn goes_first(a: Turn, b: Turn) -> Bool { comes_before(b.standing, a.standing) }
+
+// The cars that a cut in an option could take, from showrooms or from customers.
+pub type Cut { turns: Heap<Turn> }
+
+pub fn Cut.new(list: BuildList, standings: [Standing], option: Str, purpose: Purpose) -> Cut {
+  var turns = List<Turn>()
+  for at, car in list.cars {
+    award = car.award else continue
+    if award.request.purpose == purpose and list.factory.versions[award.version].has(option) {
+      standing = standings[award.request.dealer]
+      turns.push(Turn { car: at, position: award.request.position, standing })
+    }
+  }
+
+  // Each car that a dealer gives up ranks it earlier, so all its turns can be worked out now.
+  turns.sort_by_int(turn => turn.position)
+  var remaining = copy standings
+  for edit turn in reverse turns {
+    turn.standing = without_a_car(remaining[turn.standing.dealer])
+    remaining[turn.standing.dealer] = turn.standing
+  }
+
+  Cut { turns: Heap.of(turns, goes_first) }
+}
+
+// Removes the next car to take back, and returns its position in the list.
+pub fn Cut.take_next(edit self) -> Size? { @turns.pop(goes_first)?.car }
 
 // A showroom's car, by its positions in the build list, its dealer's choices and the versions.
 data Held { car: Size, choice: Size, version: Size }

@@ -31,6 +31,7 @@ fn explain_loss(dealers: [Dealer], loss: Loss) -> Text {
   match loss.cause {
     :declined => "declined by {dealer.name} as {loss.version}"
     :cancelled => "{describe_request(dealer, loss.request)} cancelled"
+    :cut(option) => "{taken} when {option} was cut"
     :order(request) => "{taken} for {describe_request(dealers[request.dealer], request)}"
   }
 }
@@ -130,7 +131,7 @@ fn dealer_rows(outcome: Allocation) -> Rows {
 fn option_rows(outcome: Allocation) -> Rows {
   var rows: Rows = [["Option", "Used", "Limit"]]
   for option, limit in outcome.list.factory.limits {
-    rows.push([option, "{limit - outcome.list.left_of(option)}", "{limit}"])
+    rows.push([option, "{outcome.list.used_of(option)}", "{limit}"])
   }
 
   rows
