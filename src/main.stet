@@ -1,9 +1,10 @@
-// The command: reads a month and its declines, and prints the build list.
+// The command: reads a month, its declines and its changes, and prints the build list.
 import cli
 import csv
 import io
 import system
 import ./allocation { Allocation }
+import ./change_row { ChangeRow }
 import ./month { Month }
 import ./report
 
@@ -11,10 +12,13 @@ import ./report
 data Options {
   month: cli.File,      // a JSON file of production, option limits and dealers
   declines: cli.File?,  // a CSV file with the columns car and dealer, oldest first
+  changes: cli.File?,   // a CSV file of changes to make after the declines, oldest first
   csv: Bool,            // print only the cars to build, as CSV
 }
 
-Options is cli.Cli { month as "MONTH", declines as "--declines FILE" }
+Options is cli.Cli {
+  month as "MONTH", declines as "--declines FILE", changes as "--changes FILE"
+}
 
 data Decline { car: Int, dealer: Text }
 Decline is csv.Csv
@@ -39,15 +43,28 @@ fn apply_declines(edit outcome: Allocation, file: cli.File) {
   }
 }
 
+fn apply_changes(edit outcome: Allocation, file: cli.File) {
+  source = io.read_text(file.path())
+  rows = csv.decode<ChangeRow>(source, ',') catch e { fail BadInput { message: "{file}: {e}" } }
+  for at, row in rows {
+    row.apply_to(edit outcome) catch bad {
+      fail BadInput {
+        message: "{file}: change {at + 1} ({row.to_line()}) is refused: {bad.reason}",
+      }
+    }
+  }
+}
+
 fn run(options: Options) {
   var outcome = allocate_month(options.month)
   if options.declines is some(file) { apply_declines(edit outcome, file) }
+  if options.changes is some(file) { apply_changes(edit outcome, file) }
   output = if options.csv { report.to_csv(outcome) } else { report.to_text(outcome) }
   io.with_stdout(add => add(output))
 }
 
 fn main() -> u8 {
-  // By default a second --declines would replace the first, whose declines would be lost.
+  // By default a second --declines or --changes would replace the first, which would be lost.
   options = cli.read<Options>("allot", reject_repeats: true) catch e { return cli.report(e) }
   run(options) catch failure {
     return match failure {

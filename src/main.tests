@@ -86,3 +86,82 @@ test "a damaged month is refused or allocated, and never crashes" (position: u16
   outcome = allocation.allocate(Month.from_json(source)) catch _ { return }
   expect report.to_text(outcome).starts_with("Awarded")
 }
+
+const headings = "change,dealer,car,order,version,option,count\n"
+
+fn run_changes(rows: Str, arguments: Str = "") -> CommandResult {
+  write_file("changes.csv", "{headings}{rows}")
+  run_command("march.json --changes changes.csv {arguments}")
+}
+
+test "each kind of change is read from its cells, and made in turn" with scenarios {
+  with_demo(() => {
+    var outcome = allocation.allocate(Month.from_json(march))
+    outcome.decline(4, "Ashby")
+    outcome.add_order("Ashby", "A,1", "Sport")
+    outcome.verify("C-5")
+    outcome.cancel("B-17")
+    outcome.set_limit("hybrid", 2)
+    expect run_changes("""
+      decline,Ashby,4,,,,
+      order,Ashby,,"A,1",Sport,,
+      verify,,,C-5,,,
+      cancel,,,B-17,,,
+      limit,,,,,hybrid,2
+      """)
+      == CommandResult { stdout: report.to_text(outcome) }
+  })
+}
+
+test "changes are made after the declines, whichever is named first" with scenarios {
+  with_demo(() => {
+    expect run_changes("", "--declines declines.csv") == CommandResult { stdout: march_report }
+    expect run_changes("decline,Brook,4,,,,", "--declines declines.csv").stdout
+      .contains("declined by Ashby as Sport; declined by Brook as Sport")
+  })
+}
+
+const bad_count = "count must be a whole number from 0 to 4294967295"
+
+test "a refused change is named, with the reason, and no list is printed" with scenarios {
+  with_demo(() => {
+    cases: List<(Str, Str)> = [
+      ("cancel,,,A-1,,,", "the order was cancelled"),
+      ("verify,,,A-1,,,", "the order was cancelled"),
+      ("order,Cole,,A-1,Base,,", "that order id has already been used"),
+      ("verify,,,C-4,,,", "the order is already verified"),
+      ("verify,,,C-9,,,", "no order has that id"),
+      ("order,Eve,,E-1,Base,,", "no dealer has that name"),
+      ("order,Cole,,C-6,Van,,", "the factory has no such version"),
+      ("decline,Eve,4,,,,", "it isn't awarded to that dealer"),
+      ("decline,Brook,four,,,,", "car must be a car's number"),
+      ("limit,,,,,blue,1", "the factory has no such option"),
+      ("limit,,,,,red,-1", bad_count),
+      ("limit,,,,,red,1.5", bad_count),
+      ("limit,,,,,red,4294967296", bad_count),
+      ("limit,,,,,red,", "count must be filled"),
+      ("order,Cole,,,Base,,", "order must be filled"),
+      ("cancel,Cole,,C-4,,,", "dealer must be empty"),
+      ("cancel,,,C-4,,, ", "count must be empty"),
+      ("Cancel,,,C-4,,,", "a change is one of decline, order, verify, cancel, limit"),
+      (",,,,,,", "a change is one of decline, order, verify, cancel, limit"),
+    ]
+    for (row, reason) in cases {
+      expect run_changes("decline,Ashby,4,,,,\norder,Ashby,,A-1,Sport,,\ncancel,,,A-1,,,\n{row}\n")
+        == refused("changes.csv: change 4 ({row}) is refused: {reason}")
+    }
+  })
+}
+
+test "a file of changes that's missing, repeated or misshapen prints no list" with scenarios {
+  with_demo(() => {
+    short = run_changes("cancel,,,B-17\n")
+    expect short.exit_code == 1 and short.stdout == "" and short.stderr.contains("line 2")
+    repeated = run_changes("", "--changes changes.csv")
+    expect repeated.exit_code == 2 and repeated.stdout == ""
+    expect run_command("march.json --changes x")
+      == CommandResult { exit_code: 2, stderr: "allot: \"x\": no such file or folder\n" }
+    expect run_command("march.json --changes declines.csv")
+      == refused("declines.csv: change: there's no column with this name, on line 1")
+  })
+}
