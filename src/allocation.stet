@@ -245,6 +245,8 @@ fn Allocation.share(edit self, purpose: Purpose) {
   claim if purpose is :showroom { @keeps_orders_of(old self) }
   claim if purpose is :customer and (old self).has_only_orders() { @has_only_orders() }
 
+  // Once options rule out every version, there's no need to read each dealer's list to find that.
+  if not @list.can_build_any(purpose) { return }
   var queue = Line(@standings)
   var bookmarks = Map<Size, Bookmark>()  // by dealer, so that no award rereads a long list
   var showrooms: Showrooms? = none
@@ -282,6 +284,7 @@ fn Allocation.share(edit self, purpose: Purpose) {
         shortages: award.shortages,
       }
     } else {
+      if not @list.can_build_any(purpose) { return }
       bookmarks.clear()
     }
   }

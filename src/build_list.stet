@@ -214,6 +214,12 @@ pub fn BuildList.shortage(self, version: Str, purpose: Purpose) -> read Text? {
   @factory.versions[version].first_where(option => @is_used_up(option, purpose))
 }
 
+pub fn BuildList.can_build_any(self, purpose: Purpose) -> Bool {
+  claim result or every version, _ in @factory.versions { not @can_build(version, purpose) }
+
+  @factory.versions.any((version, _) => @shortage(version, purpose) is none)
+}
+
 pub fn BuildList.has_free_car(self) -> Bool {
   claim result == (@cars.size < @factory.production or any car in @cars { car.award is none })
 

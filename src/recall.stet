@@ -1,6 +1,7 @@
 // Chooses which car to take back, where several would do. It's taken from the dealer that would
 // rank last with one car fewer: the car furthest down its list, and then the highest-numbered.
 import ./build_list { BuildList, Purpose }
+import ./month { Factory }
 import ./supply { Standing, comes_before }
 
 // Where a dealer would stand if it gave up a car.
@@ -43,23 +44,22 @@ pub fn Cut.take_next(edit self) -> Size? { @turns.pop(goes_first)?.car }
 // A showroom's car, by its positions in the build list, its dealer's choices and the versions.
 data Held { car: Size, choice: Size, version: Size }
 
-// Each dealer's showroom cars. One change may serve thousands of orders, and they share this.
-pub type Showrooms { by_dealer: List<List<Held>> }
+// The showrooms' cars. One change may serve thousands of orders, and they all search this.
+pub type Showrooms { by_dealer: List<List<Held>>, count_by_version: List<Size> }
 
 pub fn Showrooms.new(list: BuildList, dealer_count: Size) -> Showrooms {
   var by_dealer = List.filled(dealer_count, List<Held>())
+  var count_by_version = List.filled(list.factory.versions.size, Size(0))
   for at, car in list.cars {
     award = car.award else continue
     if award.request.purpose is :customer { continue }
     version = list.factory.versions.position(award.version) else panic("an award has a version")
     by_dealer[award.request.dealer].push(Held { car: at, choice: award.request.position, version })
+    count_by_version[version] += 1
   }
 
-  Showrooms { by_dealer }
+  Showrooms { by_dealer, count_by_version }
 }
-
-// The car that a dealer would give up, and how many of an order's lacking options it has.
-data Offer { dealer: Size, place: Size, score: Int }
 
 // Removes the car to take back for an order of the buyer's, and returns its position in the list.
 // It has as many of the lacking options as any showroom car, and is the buyer's own if possible.
@@ -70,33 +70,36 @@ pub fn Showrooms.take_for_order(
   buyer: Size,
   lacking: [Text],
 ) -> Size? {
-  scores = list.factory.versions.map((_, options) => lacking.count(one => options.has(one)))
-  var best = @offer_of(buyer, scores)
-  for dealer, cars in @by_dealer {
-    if cars.is_empty() { continue }
-
-    // The score that this dealer's car needs, to be taken in place of the best so far.
-    needed = match best {
-      none => 0
-      some(offer)
-        if offer.dealer != buyer
-          and comes_before(
-            without_a_car(standings[offer.dealer]),
-            without_a_car(standings[dealer]),
-          ) => offer.score
-      some(offer) => offer.score + 1
-    }
-
-    if needed > lacking.size { continue }
-    if @offer_of(dealer, scores) is some(offer) and offer.score >= needed { best = offer }
-  }
-
-  offer = try best
-  @by_dealer[offer.dealer].swap_remove(offer.place).car
+  would_do = @best_versions(list.factory, lacking)
+  dealer = try @giver(standings, buyer, would_do)
+  place =
+    try @by_dealer[dealer].find_max_by(held => (would_do[held.version], held.choice, held.car))
+  held = @by_dealer[dealer].swap_remove(place)
+  @count_by_version[held.version] -= 1
+  held.car
 }
 
-fn Showrooms.offer_of(self, dealer: Size, scores: [Int]) -> Offer? {
-  cars = @by_dealer[dealer]
-  place = try cars.find_max_by(held => (scores[held.version], held.choice, held.car))
-  Offer { dealer, place, score: scores[cars[place].version] }
+// For each version, whether it has as many of these options as any showroom car does.
+fn Showrooms.best_versions(self, factory: Factory, lacking: [Text]) -> List<Bool> {
+  scores = factory.versions.map((_, options) => lacking.count(option => options.has(option)))
+  var most = 0
+  for version, count in @count_by_version {
+    if count > 0 { most = max(most, scores[version]) }
+  }
+
+  scores.map(score => score == most)
+}
+
+// The dealer to take a car of one of these versions from.
+fn Showrooms.giver(self, standings: [Standing], buyer: Size, would_do: [Bool]) -> Size? {
+  if @by_dealer[buyer].any(held => would_do[held.version]) { return buyer }
+  var last: Standing? = none
+  for dealer, cars in @by_dealer {
+    if cars.is_empty() { continue }
+    standing = without_a_car(standings[dealer])
+    if last is some(other) and comes_before(standing, other) { continue }
+    if cars.any(held => would_do[held.version]) { last = standing }
+  }
+
+  last?.dealer
 }
