@@ -41,6 +41,18 @@ test "a caller can build a month, and read its awards, reasons and failures" {
     fails Mistake.repeated_dealer("A")
 }
 
+test "a caller can make each change, and read a car's history" {
+  var outcome = new_cars.allocate(Month.from_json(march))
+  outcome.add_order("Cole", "C-6", "Base")
+  outcome.verify("C-5")
+  outcome.cancel("B-17")
+  outcome.set_limit("red", 1)
+  expect outcome.list.cars[0].history.map(loss => loss.cause) == [new_cars.Cause.cancelled]
+  expect outcome.list.used_of("red") == 1
+  expect outcome.why_waiting(1, 0) == :cancelled
+  expect outcome.cancel("B-17") fails Refusal.order_cancelled
+}
+
 test "a caller can tell whether a dealer was ranked by its own rate or the average" {
   var plan = Month.from_json(march)
   plan.dealers[0].days_out_of_stock = 24

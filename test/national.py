@@ -1,13 +1,15 @@
 #!/usr/bin/env python3
 """Runs the built program on a national month, and checks the printed list against the input."""
+import copy
 import csv
 import json
 import os
 import random
+import resource
 import subprocess
 from collections import Counter
 
-DEALERS, PRODUCTION, DECLINES = 3_000, 100_000, 2_000
+DEALERS, PRODUCTION, DECLINES, CHANGES = 3_000, 100_000, 2_000, 1_000
 
 rng = random.Random(1)
 options = [f"option {n}" for n in range(20)]
@@ -45,7 +47,7 @@ def options_used(cars):
     return Counter(option for car in cars for option in versions[car["Version"]])
 
 
-def check_rules(cars, limits):
+def check_rules(cars, limits, dealers=dealers):
     assert len({car["Car"] for car in cars}) == len(cars) <= PRODUCTION
     assert all(used <= limits[option] for option, used in options_used(cars).items())
 
@@ -60,6 +62,64 @@ def check_rules(cars, limits):
         for rank, choice in enumerate(dealer["choices"], 1):
             assert awarded.pop((name, f"choice {rank}", choice["version"]), 0) <= choice["quantity"]
     assert not awarded, "nobody asked for these"
+
+
+def cpu_seconds():
+    usage = resource.getrusage(resource.RUSAGE_CHILDREN)
+    return usage.ru_utime + usage.ru_stime
+
+
+def check_changes(before, limits):
+    """Makes changes of every kind, with some deep cuts, and checks the list against the result."""
+    changed, new_limits = copy.deepcopy(dealers), dict(limits)
+    orders = [order for dealer in changed.values() for order in dealer["orders"]]
+    rng.shuffle(orders)
+    unverified = [order for order in orders if not order["verified"]]
+    verified = [order for order in orders if order["verified"]]
+    showroom = [car for car in before if car["For"].startswith("choice")]
+
+    # The declines come first, while it's known who has each car.
+    rows = [
+        {"change": "decline", "dealer": car["Dealer"], "car": car["Car"]}
+        for car in rng.sample(showroom, 50)
+    ]
+    while len(rows) < CHANGES:
+        row = {"change": rng.choice(["order", "order", "verify", "cancel", "limit"])}
+        if row["change"] == "order":
+            name, version = rng.choice(list(changed)), rng.choice(version_names)
+            order = {"id": f"late {len(rows)}", "version": version, "verified": True}
+            changed[name]["orders"].append(order)
+            row.update(dealer=name, order=order["id"], version=version)
+        elif row["change"] == "limit":
+            option = rng.choice(options)
+            new_limits[option] = rng.randrange(2 * limits[option])
+            row.update(option=option, count=new_limits[option])
+        else:
+            # To check_rules, a cancelled order is like one that isn't verified: it has no car.
+            order = (unverified if row["change"] == "verify" else verified).pop()
+            order["verified"] = row["change"] == "verify"
+            row.update(order=order["id"])
+        rows.append(row)
+
+    with open("changes.csv", "w", encoding="utf-8", newline="") as file:
+        writer = csv.DictWriter(file, "change,dealer,car,order,version,option,count".split(","))
+        writer.writeheader()
+        writer.writerows(rows)
+    start = cpu_seconds()
+    build_list()
+    middle = cpu_seconds()
+    after = build_list("--changes", "changes.csv")
+    plain_time, changes_time = middle - start, cpu_seconds() - middle
+    check_rules(after, new_limits, changed)
+
+    # A car whose award isn't as it was has a history that says why.
+    by_number = {car["Car"]: car for car in before}
+    for car in after:
+        if by_number.get(car["Car"], car) != car:
+            assert any(words in car["Why"] for words in ["declined by", "taken from", "cancelled"])
+
+    # Comparing two runs makes this independent of the machine's speed.
+    assert changes_time < 250 * plain_time, f"{changes_time:.1f} s, against {plain_time:.2f} s"
 
 
 def check_month(limits):
@@ -79,6 +139,7 @@ def check_month(limits):
     by_number = {car["Car"]: car for car in after}
     assert all(by_number[car["Car"]] == car for car in before if car["Car"] not in declined)
     assert all(car["Dealer"] != declined.get(car["Car"]) for car in after)
+    check_changes(before, limits)
     return len(after)
 
 
