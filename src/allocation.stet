@@ -2,7 +2,8 @@
 part allocation_terms, changes
 
 import ./build_list {
-  Award, BuildList, Car, Cause, Purpose, Request, fills, has_option, is_for_customer, needs_option,
+  Award, BuildList, Car, Cause, Purpose, Request, fills, goes_to, has_option, is_for_customer,
+  is_for_showroom, needs_option,
 }
 import ./line { Line }
 import ./month { Dealer, Factory, Month, Order }
@@ -115,7 +116,10 @@ pub fn allocate(plan: Month) -> Allocation {
 
 // Serves the verified orders that wait, and then shares what's free among the showrooms.
 fn Allocation.settle(edit self) {
+  claim @is_settled() and @only_serves(old self)
+
   @share(:customer)
+  proof orders_were_served(self)
   @used_up_by_orders = @list.used_up_options(:customer)
   @share(:showroom)
 }
@@ -241,9 +245,8 @@ data Bookmark { position: Size = 0, shortages: List<Text> = [] }
 // Awards cars for one purpose, until no dealer can take another.
 fn Allocation.share(edit self, purpose: Purpose) {
   claim every request: Request { request.purpose != purpose or not @can_award(request) }
-  claim @only_adds_to(old self)
-  claim if purpose is :showroom { @keeps_orders_of(old self) }
-  claim if purpose is :customer and (old self).has_only_orders() { @has_only_orders() }
+  claim @only_serves(old self)
+  claim if purpose is :showroom { @only_adds_to(old self) and @keeps_orders_of(old self) }
 
   // Once options rule out every version, there's no need to read each dealer's list to find that.
   if not @list.can_build_any(purpose) { return }
@@ -251,7 +254,7 @@ fn Allocation.share(edit self, purpose: Purpose) {
   var bookmarks = Map<Size, Bookmark>()  // by dealer, so that no award rereads a long list
   var showrooms: Showrooms? = none
   while @list.has_cars_for(purpose) {
-    decreases (@list.factory.production - @list.award_count(), queue.waiting().size)
+    decreases (@room_for(purpose), queue.waiting().size)
 
     // The line holds the present standing of every dealer that can take a car.
     invariant every standing in queue.waiting() { @standings.get(standing.dealer) == standing }
@@ -262,6 +265,7 @@ fn Allocation.share(edit self, purpose: Purpose) {
     }
 
     invariant every dealer, bookmark in bookmarks { @is_true_bookmark(dealer, purpose, bookmark) }
+    invariant purpose is :showroom or @is_indexed_by(showrooms)
 
     neediest = queue.take_neediest() else return
     start = bookmarks.get(neediest.dealer) else Bookmark {}
@@ -273,7 +277,20 @@ fn Allocation.share(edit self, purpose: Purpose) {
     losers = @give(award, edit showrooms)
     proof bookmarks_stay_true(before, self, award.request)
     queue.rejoin(@standings[neediest.dealer])
-    for loser in losers {
+    for at, loser in losers {
+      invariant every standing in queue.waiting() {
+        standing.dealer < @standings.size
+          and (@standings[standing.dealer] == standing
+            or (standing.dealer != neediest.dealer and losers[at..].has(standing.dealer)))
+      }
+
+      invariant every request: Request {
+        if request.purpose == purpose and @can_award(request) {
+          queue.waiting().has(@standings[request.dealer])
+            or (request.dealer != neediest.dealer and losers[at..].has(request.dealer))
+        }
+      }
+
       if loser != neediest.dealer { queue.move_up(@standings[loser]) }
     }
 
@@ -306,26 +323,43 @@ fn Allocation.give(edit self, award: Award, edit showrooms: Showrooms?) -> List<
     }
   }
 
-  claim @only_adds_to(old self)
+  proved require award.request.purpose is :showroom or @is_indexed_by(showrooms)
+  claim award.request.purpose is :showroom or @is_indexed_by(showrooms)
+
+  claim @only_serves(old self)
   claim any car in @list.cars { car.award == award }
-  claim @list.award_count() == (old @list).award_count() + 1
+  claim @room_for(award.request.purpose) == (old self).room_for(award.request.purpose) - 1
+  claim every loser in result { loser < @dealers.size }
   claim every dealer, standing in old @standings {
-    dealer == award.request.dealer or @standings[dealer] == standing
+    dealer == award.request.dealer or result.has(dealer) or @standings[dealer] == standing
   }
 
   claim @keeps_shortages_of(old self, award.request)
-  claim if award.request.purpose is :showroom { @keeps_orders_of(old self) }
-  claim if award.request.purpose is :customer and (old self).has_only_orders() {
-    @has_only_orders()
+  claim every request: Request {
+    if request.purpose == award.request.purpose and @can_award(request) {
+      (old self).can_award(request)
+    }
+  }
+
+  claim if award.request.purpose is :showroom {
+    @only_adds_to(old self) and @keeps_orders_of(old self)
   }
 
   losers = if award.request.purpose is :customer { @make_room(award, edit showrooms) } else { [] }
   at = @list.free_car_for(award.request.dealer, award.request.purpose) else panic("a car is free")
   @list.assign(at, award)
+  prove @list.cars.count(car => goes_to(car, award.request.dealer)) <= @list.factory.production
+  prove @standings[award.request.dealer].cars < 3 * u32.max_value()
   @standings[award.request.dealer].cars += 1
   proof stays_crowded_out(old @list, @list)
-  prove if (old self).puts_orders_first() { @puts_orders_first() }
-  prove every request: Request { (old self).can_award(request) or not @can_award(request) }
+  prove if award.request.purpose is :showroom and (old self).puts_orders_first() {
+    @puts_orders_first()
+  }
+
+  prove if award.request.purpose is :showroom {
+    every request: Request { (old self).can_award(request) or not @can_award(request) }
+  }
+
   losers
 }
 

@@ -1,10 +1,6 @@
 // The terms that allocation's claims are written in. None of this runs.
 part of allocation
 
-spec fn goes_to(car: Car, dealer: Int) -> Bool {
-  car.award is some(award) and award.request.dealer == dealer
-}
-
 spec fn has_same_rate(a: Standing, b: Standing) -> Bool {
   a.rate == b.rate and a.is_rate_average == b.is_rate_average
 }
@@ -80,10 +76,12 @@ spec fn Allocation.is_true_bookmark(self, dealer: Size, purpose: Purpose, mark: 
   @are_shortages_above(Request { dealer, purpose, position: mark.position }, mark.shortages)
 }
 
-// Whether every request but the one that was served still wants what it did, and is still held up.
+// Whether every other request of the served one's purpose still wants what it did, and is still
+// held up.
 spec fn Allocation.keeps_shortages_of(self, before: Allocation, served: Request) -> Bool {
   every other: Request {
     other == served
+      or other.purpose != served.purpose
       or (@wants_another(other) == before.wants_another(other) and every option: Text {
         if before.is_held_up_by(other, option) { @is_held_up_by(other, option) }
       })
@@ -94,7 +92,9 @@ proof fn bookmarks_stay_true(before: Allocation, after: Allocation, served: Requ
   require after.keeps_shortages_of(before, served)
   claim every request: Request {
     every shortages: List<Text> {
-      if not is_above(served, request) and before.are_shortages_above(request, shortages) {
+      if request.purpose == served.purpose
+          and not is_above(served, request)
+          and before.are_shortages_above(request, shortages) {
         after.are_shortages_above(request, shortages)
       }
     }
@@ -133,12 +133,7 @@ proof fn stays_crowded_out(before: BuildList, after: BuildList) {
   }
 }
 
-spec fn Allocation.has_only_orders(self) -> Bool {
-  every car in @list.cars { is_for_customer(car) }
-}
-
 proof fn orders_were_served(allocation: Allocation) {
-  require allocation.has_only_orders()
   require every request: Request {
     request.purpose != :customer or not allocation.can_award(request)
   }
@@ -192,18 +187,160 @@ spec fn could_be_built_alone(factory: Factory, version: Str) -> Bool {
   }
 }
 
-// What any run of awards preserves. They change no earlier award, decline or selling rate, never
-// make room for another award, and never put a showroom ahead of an order.
-spec fn Allocation.only_adds_to(self, before: Allocation) -> Bool {
+// Whether the month's figures, and the record of declines, are as they were.
+spec fn Allocation.keeps_records_of(self, before: Allocation) -> Bool {
+  @standings.size == before.standings.size
+    and (every at, standing in before.standings { has_same_rate(@standings[at], standing) })
+    and @list.cars.size >= before.list.cars.size
+    and (every at, car in before.list.cars { @list.cars[at].declined == car.declined })
+    and (every at, car in @list.cars { at < before.list.cars.size or car.declined.is_empty() })
+}
+
+// Whether the factory, and what each dealer has asked for, are as they were.
+spec fn Allocation.keeps_plan_of(self, before: Allocation) -> Bool {
   identical(@list.factory, before.list.factory)
     and @dealers == before.dealers
     and identical(@withdrawn, before.withdrawn)
-    and @standings.size == before.standings.size
-    and (every at, standing in before.standings { has_same_rate(@standings[at], standing) })
-    and @list.cars.size >= before.list.cars.size
+    and @keeps_records_of(before)
+}
+
+// What any run of showroom awards preserves. They change no earlier award, decline or selling rate,
+// never make room for another award, and never put a showroom ahead of an order.
+spec fn Allocation.only_adds_to(self, before: Allocation) -> Bool {
+  @keeps_plan_of(before)
     and (every at, car in before.list.cars { car.award is none or @list.cars[at] == car })
-    and (every at, car in before.list.cars { @list.cars[at].declined == car.declined })
-    and (every at, car in @list.cars { at < before.list.cars.size or car.declined.is_empty() })
     and (every request: Request { before.can_award(request) or not @can_award(request) })
     and (@puts_orders_first() or not before.puts_orders_first())
+}
+
+// Whether the latest thing that happened to a car is new, and is that an order needed its room.
+spec fn was_taken_for_order(before: Car, after: Car) -> Bool {
+  after.history.size > before.history.size
+    and after.history[after.history.size - 1].cause is :order(_)
+}
+
+// Whether a car keeps its award, unless it was a showroom's and was taken for an order.
+spec fn only_yields_to_orders(before: Car, after: Car) -> Bool {
+  before.award is none
+    or after == before
+    or (is_for_showroom(before) and was_taken_for_order(before, after))
+}
+
+// What any run of awards preserves, including those that make room for themselves.
+spec fn Allocation.only_serves(self, before: Allocation) -> Bool {
+  @keeps_plan_of(before) and every at, car in before.list.cars {
+    only_yields_to_orders(car, @list.cars[at])
+      and (@list.cars[at].history == car.history or was_taken_for_order(car, @list.cars[at]))
+  }
+}
+
+// Whether the list is as it has to be after any change.
+spec fn Allocation.is_settled(self) -> Bool {
+  @puts_orders_first()
+    and @knows_what_orders_used()
+    and every request: Request { not @can_award(request) }
+}
+
+// Whether an order could have a car but for the showrooms, and taking this one gives it something
+// that it lacks: an option, or else a free car.
+spec fn Allocation.is_in_way_of(self, car: Car, order: Request) -> Bool {
+  is_for_showroom(car)
+    and order.purpose is :customer
+    and @can_award(order)
+    and asked_version(@dealers, order) is some(version)
+    and if @list.can_build(version, :showroom) {
+      not @list.has_free_car_for(order.dealer, :customer)
+    } else {
+      any option, _ in @list.factory.limits {
+        @list.is_ruled_out_by(version, :showroom, option) and has_option(@list.factory, car, option)
+      }
+    }
+}
+
+spec fn Allocation.may_take_back(self, car: Car, cause: Cause) -> Bool {
+  match cause {
+    :declined => false
+    :cancelled => is_for_customer(car)
+    :order(request) => @is_in_way_of(car, request)
+    :cut(option) => has_option(@list.factory, car, option)
+  }
+}
+
+// Whether every order has the car that it had, and customers' cars use what they did.
+spec fn Allocation.keeps_customers_of(self, before: Allocation) -> Bool {
+  @list.cars.count(car => is_for_customer(car))
+      == before.list.cars.count(car => is_for_customer(car))
+    and (every option, _ in @list.factory.limits {
+      @list.used_by_orders(option) == before.list.used_by_orders(option)
+    })
+    and every request: Request {
+      request.purpose is :showroom
+        or @list.cars.count(car => fills(car, request))
+          == before.list.cars.count(car => fills(car, request))
+    }
+}
+
+spec fn Allocation.is_indexed_by(self, showrooms: Showrooms?) -> Bool {
+  if showrooms is some(held) { held.matches(@list, @dealers.size) }
+}
+
+// How many more cars could be awarded for this purpose, at most.
+spec fn Allocation.room_for(self, purpose: Purpose) -> Int {
+  @list.factory.production
+    - if purpose is :customer {
+      @list.cars.count(car => is_for_customer(car))
+    } else {
+      @list.award_count()
+    }
+}
+
+spec fn Allocation.has_order(self, id: Str) -> Bool {
+  any dealer in @dealers {
+    any order in dealer.orders { order.id == id }
+  }
+}
+
+proof fn some_showroom_is_in_way(list: BuildList, version: Str, dealer: Int) {
+  require list.can_build(version, :customer), list.has_car_for(dealer, :customer)
+  require not list.can_build(version, :showroom) or not list.has_free_car_for(dealer, :customer)
+  claim any car in list.cars { is_for_showroom(car) }
+
+  if not list.cars.any(car => is_for_showroom(car)) {
+    prove every option, _ in list.factory.limits {
+      list.used(option) == list.used_by_orders(option)
+    }
+
+    prove list.cars.count(car => is_for_customer(car)) == list.cars.size
+  }
+}
+
+// If an order lacks an option, then some showroom car has it, so the best match has one too.
+proof fn best_match_is_in_way(allocation: Allocation, award: Award, lacking: [Text], best: Car) {
+  spec list = allocation.list
+
+  require award.request.purpose is :customer,
+    allocation.can_award(award.request),
+    is_for_showroom(best)
+  require asked_version(allocation.dealers, award.request) == award.version
+  require not list.can_build(award.version, :showroom)
+    or not list.has_free_car_for(award.request.dealer, :customer)
+  require every option in lacking { list.is_ruled_out_by(award.version, :showroom, option) }
+  require lacking.size > 0 or list.can_build(award.version, :showroom)
+  require every car in list.cars {
+    if is_for_showroom(car) {
+      lacking.count(option => has_option(list.factory, car, option))
+        <= lacking.count(option => has_option(list.factory, best, option))
+    }
+  }
+
+  claim allocation.is_in_way_of(best, award.request)
+
+  if lacking.first() is some(first) {
+    prove list.used_by_orders(first) < list.used(first)
+    prove any car in list.cars {
+      is_for_showroom(car) and has_option(list.factory, car, first)
+    }
+
+    prove lacking.count(option => has_option(list.factory, best, option)) > 0
+  }
 }

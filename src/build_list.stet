@@ -19,9 +19,9 @@ pub data Award {
 // Why a car was taken from a dealer.
 pub type Cause =
   | declined
-  | cancelled       // its customer's order was
+  | cancelled       // the order that it filled was cancelled
   | order(Request)  // this order lacked room
-  | cut(Text)       // this option's limit was
+  | cut(Text)       // this option's limit was cut
 
 // An award that a car once had, and why it ended.
 pub data Loss { request: Request, version: Text, cause: Cause }
@@ -49,8 +49,7 @@ pub type BuildList {
   options_left: Map<Text, Left>,
   customers_cars: Size = 0,
   awarded: Map<Request, Size> = Map(),
-  // the positions of the cars with no award, longest waiting first
-  returned: Deque<Size> = Deque(),
+  returned: Deque<Size> = Deque(),  // the positions of the free cars, longest waiting first
 }
   claim @cars.size <= @factory.production
   claim every option, limit in @factory.limits {
@@ -134,6 +133,36 @@ pub spec fn BuildList.has_decline(self, dealer: Int, version: Str) -> Bool {
   }
 }
 
+pub spec fn BuildList.has_declines_of(self, before: BuildList) -> Bool {
+  every dealer: Int {
+    every version: Text {
+      @has_decline(dealer, version) == before.has_decline(dealer, version)
+    }
+  }
+}
+
+// Whether this list's totals are another's, plus this award.
+pub spec fn BuildList.has_totals_of(self, other: BuildList, award: Award) -> Bool {
+  is_order = award.request.purpose is :customer
+  @award_count() == other.award_count() + 1
+    and @cars.count(car => is_for_customer(car))
+      == other.cars.count(car => is_for_customer(car)) + Int(is_order)
+    and (every request: Request {
+      @cars.count(car => fills(car, request))
+        == other.cars.count(car => fills(car, request)) + Int(request == award.request)
+    })
+    and (every dealer: Int {
+      @cars.count(car => goes_to(car, dealer))
+        == other.cars.count(car => goes_to(car, dealer)) + Int(dealer == award.request.dealer)
+    })
+    and every option, _ in @factory.limits {
+      @used(option) == other.used(option) + Int(needs_option(@factory, award.version, option))
+        and @used_by_orders(option)
+          == other.used_by_orders(option)
+            + Int(is_order and needs_option(@factory, award.version, option))
+    }
+}
+
 // Whether the declines on record are those from before, and that of this award.
 pub spec fn BuildList.adds_decline_to(self, before: BuildList, award: Award) -> Bool {
   every dealer: Int {
@@ -152,6 +181,14 @@ pub spec fn is_free_for(car: Car, dealer: Int, purpose: Purpose) -> Bool {
 
 pub spec fn is_for_customer(car: Car) -> Bool {
   car.award is some(award) and award.request.purpose is :customer
+}
+
+pub spec fn is_for_showroom(car: Car) -> Bool {
+  car.award is some(award) and award.request.purpose is :showroom
+}
+
+pub spec fn goes_to(car: Car, dealer: Int) -> Bool {
+  car.award is some(award) and award.request.dealer == dealer
 }
 
 pub spec fn fills(car: Car, request: Request) -> Bool {
@@ -187,7 +224,11 @@ pub fn BuildList.awarded_for(self, request: Request) -> Size {
 pub fn BuildList.left_of(self, option: Str) -> u32 { @options_left[option].now }
 
 // How many cars have this option.
-pub fn BuildList.used_of(self, option: Str) -> u32 { @factory.limits[option] - @left_of(option) }
+pub fn BuildList.used_of(self, option: Str) -> u32 {
+  claim result == @used(option)
+
+  @factory.limits[option] - @left_of(option)
+}
 
 fn BuildList.is_used_up(self, option: Str, purpose: Purpose) -> Bool {
   match purpose {
@@ -201,6 +242,8 @@ pub fn BuildList.used_up_options(self, purpose: Purpose) -> List<Text> {
   claim every option, limit in @factory.limits {
     result.has(option) == (@used_against(purpose, option) == limit)
   }
+
+  claim every option in result { @factory.limits.has(option) }
 
   @options_left.keys().filter(option => @is_used_up(option, purpose))
 }
@@ -247,7 +290,11 @@ pub fn BuildList.free_car_for(self, dealer: Size, purpose: Purpose) -> Size? {
       and (at == @cars.size or (at < @cars.size and is_free_for(@cars[at], dealer, purpose)))
   }
 
-  for at in @returned {
+  for place, at in @returned {
+    invariant every earlier in @returned.items()[..place] {
+      not is_free_for(@cars[earlier], dealer, purpose)
+    }
+
     if purpose is :customer or not @cars[at].was_declined_by(dealer) { return at }
   }
 
@@ -264,15 +311,12 @@ pub fn BuildList.assign(edit self, at: Size, take award: Award) {
   claim identical(@factory, old @factory)
   claim @cars.size == max(old @cars.size, at + 1) and @cars[at].award == old award
   claim every other, car in old @cars { other == at or @cars[other] == car }
-  claim @award_count() == (old self).award_count() + 1
+  claim @has_totals_of(old self, old award)
 
   claim every other, car in old @cars { @cars[other].declined == car.declined }
+  claim every other, car in old @cars { @cars[other].history == car.history }
   claim at < old @cars.size or @cars[at].declined.is_empty()
-  claim every dealer: Int {
-    every version: Text {
-      @has_decline(dealer, version) == (old self).has_decline(dealer, version)
-    }
-  }
+  claim @has_declines_of(old self)
 
   // An award never makes room for another.
   claim every version: Text {
@@ -307,6 +351,12 @@ pub fn BuildList.assign(edit self, at: Size, take award: Award) {
 
 // The car is nearly always at the front, so this is quick even when thousands are waiting.
 fn leave_queue(edit queue: Deque<Size>, car: Size) {
+  proved require queue.items().count_of(car) == 1
+  claim every other: Size {
+    queue.items().count_of(other)
+      == if other == car { 0 } else { (old queue).items().count_of(other) }
+  }
+
   for place in 0..queue.size {
     if queue[place] == car {
       queue.remove(place)
@@ -327,14 +377,31 @@ pub fn BuildList.take_back(edit self, at: Size, take cause: Cause) {
       == (old @cars)[at].history
         + [Loss { request: award.request, version: award.version, cause: old cause }]
   claim every other, car in old @cars { other == at or @cars[other] == car }
+  claim (old @cars)[at].award is some(award) and (old self).has_totals_of(self, award)
   claim if old cause is :declined {
     (old @cars)[at].award is some(award) and @adds_decline_to(old self, award)
+  } else {
+    @has_declines_of(old self)
   }
 
   award = @cars[at].award.take() else panic("only an awarded car is taken back")
   options = @factory.versions[award.version]
   is_order = award.request.purpose is :customer
+  prove every option, left in @options_left {
+    if options.has(option) {
+      left.now < @factory.limits[option]
+        and (not is_order or left.for_orders < @factory.limits[option])
+    }
+  }
+
   for option, edit left in @options_left {
+    invariant every one, was in old @options_left {
+      @options_left.get(one) is some(is_left)
+        and is_left.now == was.now + Int(options.has(one) and not _rest.has(one))
+        and is_left.for_orders
+          == was.for_orders + Int(is_order and options.has(one) and not _rest.has(one))
+    }
+
     if not options.has(option) { continue }
     left.now += 1
     if is_order { left.for_orders += 1 }
@@ -350,6 +417,8 @@ pub fn BuildList.take_back(edit self, at: Size, take cause: Cause) {
 // Raises or cuts an option's limit. Any cars that are over it have to be taken back first.
 pub fn BuildList.set_limit(edit self, option: Str, count: u32) {
   proved require @factory.limits.has(option) and @used(option) <= count
+  claim @cars == old @cars and @has_declines_of(old self)
+  claim @factory.has_new_limit(old @factory, option, count)
 
   limit = @factory.limits[option]
   left = @options_left[option]

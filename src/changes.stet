@@ -3,6 +3,32 @@ part of allocation
 
 // Adds a verified order to the end of a dealer's list, and serves it if it can be built.
 pub fn Allocation.add_order(edit self, dealer_name: Str, id: Str, version: Str) fails Refusal {
+  claim never panics
+  claim terminates
+  claim never uses BuildList.assign except [Allocation.give]
+  claim never uses BuildList.take_back except [Allocation.take_back]
+  claim if fails {
+    identical(self, old self)
+  } else {
+    @is_settled() and @keeps_records_of(old self)
+  }
+
+  claim succeeds
+    == (not (old self).has_order(id)
+      and (old @list.factory).versions.has(version)
+      and any dealer in old @dealers { dealer.name == dealer_name })
+  claim identical(@list.factory, old @list.factory) and identical(@withdrawn, old @withdrawn)
+  claim if succeeds {
+    any at, dealer in old @dealers {
+      dealer.name == dealer_name
+        and @dealers
+          == (old @dealers).with_item_at(at, Dealer { ..dealer, orders: @dealers[at].orders })
+        and @dealers[at].orders == dealer.orders + [Order { id, version, verified: true }]
+    }
+  }
+
+  claim every at, car in old @list.cars { only_yields_to_orders(car, @list.cars[at]) }
+
   dealer = @dealers.find_where(one => one.name == dealer_name) else fail Refusal.no_such_dealer
   if @find_order(id) is not none { fail Refusal.id_was_used }
   if not @list.factory.versions.has(version) { fail Refusal.no_such_version }
@@ -13,6 +39,31 @@ pub fn Allocation.add_order(edit self, dealer_name: Str, id: Str, version: Str) 
 
 // Verifies an order, which keeps its place on its dealer's list, and serves it if it can be built.
 pub fn Allocation.verify(edit self, id: Str) fails Refusal {
+  claim never panics
+  claim terminates
+  claim never uses BuildList.assign except [Allocation.give]
+  claim never uses BuildList.take_back except [Allocation.take_back]
+  claim if fails {
+    identical(self, old self)
+  } else {
+    @is_settled() and @keeps_records_of(old self)
+  }
+
+  claim succeeds
+    == ((old self).find_order(id) is some(order)
+      and not (old @withdrawn).has(order)
+      and asked_quantity(old @dealers, order) == 0)
+  claim identical(@list.factory, old @list.factory) and identical(@withdrawn, old @withdrawn)
+  claim if succeeds {
+    (old self).find_order(id) is some(order) and every request: Request {
+      asked_version(@dealers, request) == asked_version(old @dealers, request)
+        and asked_quantity(@dealers, request)
+          == if request == order { 1 } else { asked_quantity(old @dealers, request) }
+    }
+  }
+
+  claim every at, car in old @list.cars { only_yields_to_orders(car, @list.cars[at]) }
+
   order = @find_order(id) else fail Refusal.no_such_order
   if @withdrawn.has(order) { fail Refusal.order_cancelled }
   if @dealers[order.dealer].orders[order.position].verified { fail Refusal.already_verified }
@@ -23,6 +74,28 @@ pub fn Allocation.verify(edit self, id: Str) fails Refusal {
 
 // Drops an order, and offers any car that it had to other orders, and then to showrooms.
 pub fn Allocation.cancel(edit self, id: Str) fails Refusal {
+  claim never panics
+  claim terminates
+  claim never uses BuildList.assign except [Allocation.give]
+  claim never uses BuildList.take_back except [Allocation.take_back]
+  claim if fails {
+    identical(self, old self)
+  } else {
+    @is_settled() and @keeps_records_of(old self)
+  }
+
+  claim succeeds == ((old self).find_order(id) is some(order) and not (old @withdrawn).has(order))
+  claim identical(@list.factory, old @list.factory) and @dealers == old @dealers
+  claim if succeeds {
+    (old self).find_order(id) is some(order)
+      and (every request: Request {
+        @withdrawn.has(request) == ((old @withdrawn).has(request) or request == order)
+      })
+      and every at, car in old @list.cars {
+        fills(car, order) or only_yields_to_orders(car, @list.cars[at])
+      }
+  }
+
   order = @find_order(id) else fail Refusal.no_such_order
   if @withdrawn.has(order) { fail Refusal.order_cancelled }
 
@@ -36,6 +109,37 @@ pub fn Allocation.cancel(edit self, id: Str) fails Refusal {
 
 // Raises or cuts an option's limit. A cut takes back showrooms' cars before any customer's.
 pub fn Allocation.set_limit(edit self, option: Str, count: u32) fails Refusal {
+  claim never panics
+  claim terminates
+  claim never uses BuildList.assign except [Allocation.give]
+  claim never uses BuildList.take_back except [Allocation.take_back]
+  claim if fails {
+    identical(self, old self)
+  } else {
+    @is_settled() and @keeps_records_of(old self)
+  }
+
+  claim succeeds == (old @list.factory).limits.has(option)
+  claim if succeeds {
+    @list.factory.has_new_limit(old @list.factory, option, count)
+  }
+
+  claim @dealers == old @dealers and identical(@withdrawn, old @withdrawn)
+
+  // A cut takes a customer's car only if customers' cars alone are over the new limit.
+  claim every at, car in old @list.cars {
+    only_yields_to_orders(car, @list.cars[at])
+      or (has_option(old @list.factory, car, option)
+        and car.award is some(award)
+        and (old @list).used_against(award.request.purpose, option) > count)
+  }
+
+  // It takes no more cars than it has to.
+  claim before BuildList.set_limit(list, _, _) {
+    list.used(option) == min((old @list).used(option), count)
+      and list.used_by_orders(option) == min((old @list).used_by_orders(option), count)
+  }
+
   if not @list.factory.limits.has(option) { fail Refusal.no_such_option }
 
   @cut(option, count, :showroom)
@@ -46,15 +150,56 @@ pub fn Allocation.set_limit(edit self, option: Str, count: u32) fails Refusal {
 
 // Takes back this purpose's cars with an option, until only `count` cars have it or none is left.
 fn Allocation.cut(edit self, option: Str, count: u32, purpose: Purpose) {
+  proved require @list.factory.limits.has(option)
+  proved require purpose is :showroom
+    or @list.used(option) <= count
+    or @list.used(option) == @list.used_by_orders(option)
+  claim @keeps_plan_of(old self)
+  claim if purpose is :showroom {
+    @list.used_by_orders(option) == (old @list).used_by_orders(option)
+      and @list.used(option)
+        == max(min((old @list).used(option), count), @list.used_by_orders(option))
+  } else {
+    @list.used(option) == min((old @list).used(option), count)
+      and @list.used_by_orders(option) == min((old @list).used_by_orders(option), count)
+  }
+
+  claim every at, car in old @list.cars {
+    @list.cars[at] == car
+      or (recall.can_cut(old @list, at, option, purpose) and (old @list).used(option) > count)
+  }
+
   if @list.used_of(option) <= count { return }
   var cars = Cut(@list, @standings, option, purpose)
   while @list.used_of(option) > count {
+    decreases @list.award_count()
+    invariant @list.factory.limits.has(option)
+    invariant cars.matches(@list, option, purpose)
+    invariant @list.used(option) >= count
+    invariant if purpose is :showroom {
+      @list.used_by_orders(option) == (old @list).used_by_orders(option)
+    } else {
+      @list.used(option) == @list.used_by_orders(option)
+    }
+
+    invariant @keeps_plan_of(old self)
+    invariant every at, car in old @list.cars {
+      @list.cars[at] == car or recall.can_cut(old @list, at, option, purpose)
+    }
+
     at = cars.take_next() else return
     _ = @take_back(at, :cut(option))
   }
 }
 
 fn Allocation.find_order(self, id: Str) -> Request? {
+  claim (result is not none) == @has_order(id)
+  claim if result is some(order) {
+    order.purpose is :customer
+      and order.dealer < @dealers.size
+      and @dealers[order.dealer].orders.get(order.position)?.id == id
+  }
+
   for dealer, one in @dealers {
     if one.orders.find_where(order => order.id == id) is some(position) {
       return Request { dealer, purpose: :customer, position }
@@ -67,14 +212,34 @@ fn Allocation.find_order(self, id: Str) -> Request? {
 // Takes back showroom cars until an order has its options and a free car. It returns the dealers
 // that lost one. `showrooms` is filled in when it's first needed.
 fn Allocation.make_room(edit self, award: Award, edit showrooms: Showrooms?) -> List<Size> {
+  proved require award.request.purpose is :customer and @can_award(award.request)
+  proved require asked_version(@dealers, award.request) == award.version
+    and @is_indexed_by(showrooms)
+  claim @list.can_build(award.version, :showroom)
+    and @list.has_free_car_for(award.request.dealer, :customer)
+  claim @only_serves(old self) and @keeps_customers_of(old self) and @is_indexed_by(showrooms)
+  claim every loser in result { loser < @dealers.size }
+  claim every dealer, standing in old @standings {
+    result.has(dealer) or @standings[dealer] == standing
+  }
+
   var losers = List<Size>()
   while @list.shortage(award.version, :showroom) is not none or not @list.has_free_car() {
+    decreases @list.award_count()
+    invariant @only_serves(old self) and @keeps_customers_of(old self) and @is_indexed_by(showrooms)
+    invariant every loser in losers { loser < @dealers.size }
+    invariant every dealer, standing in old @standings {
+      losers.has(dealer) or @standings[dealer] == standing
+    }
+
     options = @list.factory.versions[award.version]
     lacking = @list.used_up_options(:showroom).filter(option => options.has(option))
+    proof some_showroom_is_in_way(@list, award.version, award.request.dealer)
     var held = showrooms.take() else Showrooms(@list, @dealers.size)
     at = held.take_for_order(@list, @standings, award.request.dealer, lacking)
       else panic("a showroom car is in the way")
     showrooms = held
+    proof best_match_is_in_way(self, award, lacking, @list.cars[at])
     losers.push(@take_back(at, :order(award.request)))
   }
 
@@ -83,6 +248,19 @@ fn Allocation.make_room(edit self, award: Award, edit showrooms: Showrooms?) -> 
 
 // Takes back a car that wasn't declined, and returns the dealer that had it.
 fn Allocation.take_back(edit self, at: Size, take cause: Cause) -> Size {
+  proved require at < @list.cars.size and @may_take_back(@list.cars[at], cause)
+  claim @keeps_plan_of(old self) and @list.cars.size == old @list.cars.size
+  claim every other, car in old @list.cars { other == at or @list.cars[other] == car }
+  claim @list.cars[at].award is none
+    and @list.cars[at].history.size == (old @list.cars)[at].history.size + 1
+    and @list.cars[at].history[@list.cars[at].history.size - 1].cause == old cause
+  claim (old @list.cars)[at].award is some(award)
+    and (old @list).has_totals_of(@list, award)
+    and result == award.request.dealer
+  claim result < @dealers.size and every dealer, standing in old @standings {
+    dealer == result or @standings[dealer] == standing
+  }
+
   dealer = @list.cars[at].award?.request.dealer else panic("only an awarded car is taken back")
   @list.take_back(at, cause)
   @standings[dealer].cars -= 1

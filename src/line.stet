@@ -54,6 +54,13 @@ pub fn Line.rejoin(edit self, standing: Standing) {
 
 // Gives a dealer that has lost a car its new place.
 pub fn Line.move_up(edit self, standing: Standing) {
+  claim every other: Standing {
+    @waiting().has(other)
+      == (((old self).waiting().has(other) and other.dealer != standing.dealer)
+        or other == standing)
+  }
+
+  proof can_be_ranked(@waiting())
   @heap.retain(other => other.dealer != standing.dealer, comes_before)
   @rejoin(standing)
 }

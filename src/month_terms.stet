@@ -15,6 +15,16 @@ pub spec fn Factory.limits_every_option(self) -> Bool {
   }
 }
 
+// Whether this option's limit is now `count`, and the factory is otherwise as it was.
+pub spec fn Factory.has_new_limit(self, before: Factory, option: Str, count: u32) -> Bool {
+  @production == before.production
+    and identical(@versions, before.versions)
+    and @limits.get(option) == count
+    and every other: Text {
+      other == option or @limits.get(other) == before.limits.get(other)
+    }
+}
+
 // Whether every version that this dealer asks for is one of the factory's.
 pub spec fn Factory.offers_all_of(self, dealer: Dealer) -> Bool {
   (every order in dealer.orders { @versions.has(order.version) })

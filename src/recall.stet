@@ -1,6 +1,8 @@
 // Chooses which car to take back, where several would do. It's taken from the dealer that would
 // rank last with one car fewer: the car furthest down its list, and then the highest-numbered.
-import ./build_list { BuildList, Purpose }
+part recall_terms
+
+import ./build_list { BuildList, Car, Purpose, goes_to, has_option, is_for_showroom, needs_option }
 import ./month { Factory }
 import ./supply { Standing, comes_before }
 
@@ -18,8 +20,22 @@ fn goes_first(a: Turn, b: Turn) -> Bool { comes_before(b.standing, a.standing) }
 pub type Cut { turns: Heap<Turn> }
 
 pub fn Cut.new(list: BuildList, standings: [Standing], option: Str, purpose: Purpose) -> Cut {
+  proved require count_awards_in(standings, list)
+  claim result.matches(list, option, purpose)
+
   var turns = List<Turn>()
   for at, car in list.cars {
+    invariant every other: Int {
+      turns.count(turn => turn.car == other)
+        == Int(other < at and can_cut(list, other, option, purpose))
+    }
+
+    invariant every turn in turns { turn.standing.dealer < standings.size }
+    invariant every dealer: Int {
+      turns.count(turn => turn.standing.dealer == dealer)
+        <= list.cars[..at].count(one => goes_to(one, dealer))
+    }
+
     award = car.award else continue
     if award.request.purpose == purpose and list.factory.versions[award.version].has(option) {
       standing = standings[award.request.dealer]
@@ -30,27 +46,67 @@ pub fn Cut.new(list: BuildList, standings: [Standing], option: Str, purpose: Pur
   // Each car that a dealer gives up ranks it earlier, so all its turns can be worked out now.
   turns.sort_by_int(turn => turn.position)
   var remaining = copy standings
-  for edit turn in reverse turns {
-    turn.standing = without_a_car(remaining[turn.standing.dealer])
-    remaining[turn.standing.dealer] = turn.standing
+  for place in reverse 0..turns.size {
+    invariant remaining.size == standings.size
+    invariant every turn in turns { turn.standing.dealer < standings.size }
+    invariant every dealer, standing in remaining {
+      standing.dealer == dealer
+        and turns[..place].count(turn => turn.standing.dealer == dealer) <= standing.cars
+    }
+
+    invariant every other: Int {
+      turns.count(turn => turn.car == other) == Int(can_cut(list, other, option, purpose))
+    }
+
+    dealer = turns[place].standing.dealer
+    remaining[dealer] = without_a_car(remaining[dealer])
+    turns[place].standing = remaining[dealer]
   }
 
   Cut { turns: Heap.of(turns, goes_first) }
 }
 
 // Removes the next car to take back, and returns its position in the list.
-pub fn Cut.take_next(edit self) -> Size? { @turns.pop(goes_first)?.car }
+pub fn Cut.take_next(edit self) -> Size? {
+  claim if result is some(at) { (old self).turns_of(at) > 0 }
+  claim every at: Int {
+    if result is none { (old self).turns_of(at) == 0 }
+  }
+
+  claim every at: Int {
+    @turns_of(at) == (old self).turns_of(at) - Int(result is some(taken) and taken == at)
+  }
+
+  @turns.pop(goes_first)?.car
+}
 
 // A showroom's car, by its positions in the build list, its dealer's choices and the versions.
 data Held { car: Size, choice: Size, version: Size }
 
 // The showrooms' cars. One change may serve thousands of orders, and they all search this.
 pub type Showrooms { by_dealer: List<List<Held>>, count_by_version: List<Size> }
+  claim are_counted(@by_dealer, @count_by_version)
+  claim every cars in @by_dealer { are_distinct(cars) }
 
 pub fn Showrooms.new(list: BuildList, dealer_count: Size) -> Showrooms {
+  proved require every car in list.cars {
+    if car.award is some(award) { award.request.dealer < dealer_count }
+  }
+
+  claim result.matches(list, dealer_count)
+
   var by_dealer = List.filled(dealer_count, List<Held>())
   var count_by_version = List.filled(list.factory.versions.size, Size(0))
   for at, car in list.cars {
+    invariant by_dealer.size == dealer_count and count_by_version.size == list.factory.versions.size
+    invariant are_counted(by_dealer, count_by_version)
+    invariant every cars in by_dealer { are_distinct(cars) }
+    invariant every dealer, cars in by_dealer {
+      every held in cars { held.car < at and is_true(held, dealer, list) }
+    }
+
+    invariant every other in 0..at { is_held_if_showrooms(by_dealer, list, other) }
+
     award = car.award else continue
     if award.request.purpose is :customer { continue }
     version = list.factory.versions.position(award.version) else panic("an award has a version")
@@ -70,10 +126,51 @@ pub fn Showrooms.take_for_order(
   buyer: Size,
   lacking: [Text],
 ) -> Size? {
+  proved require @matches(list, standings.size)
+    and count_awards_in(standings, list)
+    and buyer < standings.size
+  claim (result is not none) == any car in list.cars { is_for_showroom(car) }
+  claim if result is some(at) {
+    at < list.cars.size
+      and is_for_showroom(list.cars[at])
+      and @matches_without(list, standings.size, at)
+  }
+
+  claim if result is some(at) {
+    every car in list.cars {
+      if is_for_showroom(car) {
+        lacking.count(option => has_option(list.factory, car, option))
+          <= lacking.count(option => has_option(list.factory, list.cars[at], option))
+      }
+    }
+  }
+
   would_do = @best_versions(list.factory, lacking)
+  prove every at, car in list.cars {
+    if is_for_showroom(car) {
+      car.award is some(award)
+        and list.factory.versions.position(award.version) is some(version)
+        and @count_by_version[version] > 0
+        and score_of(list.factory, version, lacking)
+          == lacking.count(option => has_option(list.factory, car, option))
+    }
+  } by {
+    car_is_counted(self, list, standings.size, at, lacking)
+  }
+
+  prove every version, count in @count_by_version {
+    (count > 0) == any cars in @by_dealer {
+      any held in cars { held.version == version }
+    }
+  } by {
+    counted_if_held(@by_dealer, version)
+  }
+
   dealer = try @giver(standings, buyer, would_do)
   place =
     try @by_dealer[dealer].find_max_by(held => (would_do[held.version], held.choice, held.car))
+  prove would_do[@by_dealer[dealer][place].version]
+  prove is_true(@by_dealer[dealer][place], dealer, list)
   held = @by_dealer[dealer].swap_remove(place)
   @count_by_version[held.version] -= 1
   held.car
@@ -81,9 +178,25 @@ pub fn Showrooms.take_for_order(
 
 // For each version, whether it has as many of these options as any showroom car does.
 fn Showrooms.best_versions(self, factory: Factory, lacking: [Text]) -> List<Bool> {
+  proved require @count_by_version.size == factory.versions.size
+  claim result.size == @count_by_version.size
+  claim (any count in @count_by_version { count > 0 })
+    == any version, count in @count_by_version { count > 0 and result[version] }
+  claim every best, is_best in result {
+    every version, count in @count_by_version {
+      if is_best and count > 0 {
+        score_of(factory, version, lacking) <= score_of(factory, best, lacking)
+      }
+    }
+  }
+
   scores = factory.versions.map((_, options) => lacking.count(option => options.has(option)))
   var most = 0
   for version, count in @count_by_version {
+    invariant every done in 0..version { @count_by_version[done] == 0 or scores[done] <= most }
+    invariant (most == 0 and every done in 0..version { @count_by_version[done] == 0 })
+      or any done in 0..version { @count_by_version[done] > 0 and scores[done] == most }
+
     if count > 0 { most = max(most, scores[version]) }
   }
 
@@ -92,9 +205,33 @@ fn Showrooms.best_versions(self, factory: Factory, lacking: [Text]) -> List<Bool
 
 // The dealer to take a car of one of these versions from.
 fn Showrooms.giver(self, standings: [Standing], buyer: Size, would_do: [Bool]) -> Size? {
+  proved require buyer < @by_dealer.size
+    and standings.size == @by_dealer.size
+    and would_do.size == @count_by_version.size
+  proved require every dealer, cars in @by_dealer {
+    standings[dealer].dealer == dealer and (cars.is_empty() or standings[dealer].cars > 0)
+  }
+
+  claim if result is some(dealer) {
+    dealer < @by_dealer.size and any held in @by_dealer[dealer] { would_do[held.version] }
+  } else {
+    every cars in @by_dealer {
+      every held in cars { not would_do[held.version] }
+    }
+  }
+
   if @by_dealer[buyer].any(held => would_do[held.version]) { return buyer }
   var last: Standing? = none
   for dealer, cars in @by_dealer {
+    invariant if last is some(other) {
+      other.dealer < @by_dealer.size
+        and any held in @by_dealer[other.dealer] { would_do[held.version] }
+    } else {
+      every done in 0..dealer {
+        every held in @by_dealer[done] { not would_do[held.version] }
+      }
+    }
+
     if cars.is_empty() { continue }
     standing = without_a_car(standings[dealer])
     if last is some(other) and comes_before(standing, other) { continue }

@@ -1,0 +1,119 @@
+// The terms that recall's claims are written in. None of this runs.
+part of recall
+
+// Whether every award's dealer has a standing, whose cars include its awards.
+pub spec fn count_awards_in(standings: [Standing], list: BuildList) -> Bool {
+  (every car in list.cars {
+    if car.award is some(award) { award.request.dealer < standings.size }
+  })
+    and every dealer, standing in standings {
+      standing.dealer == dealer and list.cars.count(car => goes_to(car, dealer)) <= standing.cars
+    }
+}
+
+// Whether the car at this position is awarded for this purpose, and has this option.
+pub spec fn can_cut(list: BuildList, at: Int, option: Str, purpose: Purpose) -> Bool {
+  0 <= at < list.cars.size
+    and list.cars[at].award is some(award)
+    and award.request.purpose == purpose
+    and needs_option(list.factory, award.version, option)
+}
+
+pub spec fn Cut.turns_of(self, at: Int) -> Int { @turns.items().count(turn => turn.car == at) }
+
+// Whether it has each car that could be cut, once, and no other.
+pub spec fn Cut.matches(self, list: BuildList, option: Str, purpose: Purpose) -> Bool {
+  every at: Int { @turns_of(at) == Int(can_cut(list, at, option, purpose)) }
+}
+
+spec fn held_of(by_dealer: [List<Held>], version: Int) -> Int {
+  by_dealer.sum(cars => cars.count(held => held.version == version))
+}
+
+spec fn are_counted(by_dealer: [List<Held>], counts: [Size]) -> Bool {
+  (every cars in by_dealer {
+    every held in cars { held.version < counts.size }
+  }) and every version, count in counts { count == held_of(by_dealer, version) }
+}
+
+spec fn are_distinct(cars: [Held]) -> Bool {
+  every later in 0..cars.size {
+    every earlier in 0..later { cars[earlier].car != cars[later].car }
+  }
+}
+
+// Whether the list has this car, in this version, in this dealer's showroom.
+spec fn is_true(held: Held, dealer: Int, list: BuildList) -> Bool {
+  held.car < list.cars.size
+    and list.cars[held.car].award is some(award)
+    and award.request.purpose is :showroom
+    and award.request.dealer == dealer
+    and list.factory.versions.position(award.version) == held.version
+}
+
+spec fn is_held_if_showrooms(by_dealer: [List<Held>], list: BuildList, at: Int) -> Bool {
+  if 0 <= at < list.cars.size
+      and list.cars[at].award is some(award)
+      and award.request.purpose is :showroom {
+    award.request.dealer < by_dealer.size
+      and any held in by_dealer[award.request.dealer] { held.car == at }
+  }
+}
+
+// Whether it has exactly the list's showroom cars, apart from one that's about to be taken back.
+pub spec fn Showrooms.matches_without(
+  self,
+  list: BuildList,
+  dealer_count: Int,
+  taken: Int,
+) -> Bool {
+  @by_dealer.size == dealer_count
+    and @count_by_version.size == list.factory.versions.size
+    and (every dealer, cars in @by_dealer {
+      every held in cars { held.car != taken and is_true(held, dealer, list) }
+    })
+    and every at in 0..list.cars.size { at == taken or is_held_if_showrooms(@by_dealer, list, at) }
+}
+
+pub spec fn Showrooms.matches(self, list: BuildList, dealer_count: Int) -> Bool {
+  @matches_without(list, dealer_count, -1)
+}
+
+// How many of these options the version at this position has.
+spec fn score_of(factory: Factory, version: Int, options: [Text]) -> Int {
+  entry = factory.versions.entry_list().get(version) else return 0
+  options.count(option => entry.value.has(option))
+}
+
+proof fn counted_if_held(by_dealer: [List<Held>], version: Int) {
+  claim held_of(by_dealer, version) >= 0
+  claim (held_of(by_dealer, version) > 0) == any cars in by_dealer {
+    any held in cars { held.version == version }
+  }
+
+  if by_dealer.size > 0 { counted_if_held(by_dealer[..by_dealer.size - 1], version) }
+}
+
+// A showroom's car is counted under its version, and scores what that version does.
+proof fn car_is_counted(
+  showrooms: Showrooms,
+  list: BuildList,
+  dealer_count: Int,
+  at: Int,
+  lacking: [Text],
+) {
+  require showrooms.matches(list, dealer_count),
+    0 <= at < list.cars.size,
+    is_for_showroom(list.cars[at])
+  claim list.cars[at].award is some(award)
+    and list.factory.versions.position(award.version) is some(version)
+    and showrooms.count_by_version[version] > 0
+    and score_of(list.factory, version, lacking)
+      == lacking.count(option => has_option(list.factory, list.cars[at], option))
+
+  if list.cars[at].award is some(award)
+      and list.factory.versions.position(award.version) is some(version) {
+    prove is_held_if_showrooms(showrooms.by_dealer, list, at)
+    counted_if_held(showrooms.by_dealer, version)
+  }
+}
