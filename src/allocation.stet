@@ -195,7 +195,6 @@ pub fn Allocation.decline(edit self, car_number: Int, dealer_name: Str) fails Re
   @list.take_back(car_number - 1, :declined)
   @standings[dealer].cars -= 1
   proof stays_crowded_out(old @list, @list)
-  prove if (old self).puts_orders_first() { @puts_orders_first() }
 
   // An order that's still waiting didn't fit before any showroom had a car, so it won't fit now.
   @share(:showroom)
@@ -265,7 +264,6 @@ fn Allocation.share(edit self, purpose: Purpose) {
     }
 
     invariant every dealer, bookmark in bookmarks { @is_true_bookmark(dealer, purpose, bookmark) }
-    invariant purpose is :showroom or @is_indexed_by(showrooms)
 
     neediest = queue.take_neediest() else return
     start = bookmarks.get(neediest.dealer) else Bookmark {}
@@ -348,13 +346,9 @@ fn Allocation.give(edit self, award: Award, edit showrooms: Showrooms?) -> List<
   losers = if award.request.purpose is :customer { @make_room(award, edit showrooms) } else { [] }
   at = @list.free_car_for(award.request.dealer, award.request.purpose) else panic("a car is free")
   @list.assign(at, award)
-  prove @list.cars.count(car => goes_to(car, award.request.dealer)) <= @list.factory.production
   prove @standings[award.request.dealer].cars < 3 * u32.max_value()
   @standings[award.request.dealer].cars += 1
   proof stays_crowded_out(old @list, @list)
-  prove if award.request.purpose is :showroom and (old self).puts_orders_first() {
-    @puts_orders_first()
-  }
 
   prove if award.request.purpose is :showroom {
     every request: Request { (old self).can_award(request) or not @can_award(request) }

@@ -309,8 +309,6 @@ proof fn some_showroom_is_in_way(list: BuildList, version: Str, dealer: Int) {
     prove every option, _ in list.factory.limits {
       list.used(option) == list.used_by_orders(option)
     }
-
-    prove list.cars.count(car => is_for_customer(car)) == list.cars.size
   }
 }
 

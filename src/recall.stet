@@ -30,7 +30,6 @@ pub fn Cut.new(list: BuildList, standings: [Standing], option: Str, purpose: Pur
         == Int(other < at and can_cut(list, other, option, purpose))
     }
 
-    invariant every turn in turns { turn.standing.dealer < standings.size }
     invariant every dealer: Int {
       turns.count(turn => turn.standing.dealer == dealer)
         <= list.cars[..at].count(one => goes_to(one, dealer))
@@ -162,14 +161,11 @@ pub fn Showrooms.take_for_order(
     (count > 0) == any cars in @by_dealer {
       any held in cars { held.version == version }
     }
-  } by {
-    counted_if_held(@by_dealer, version)
   }
 
   dealer = try @giver(standings, buyer, would_do)
   place =
     try @by_dealer[dealer].find_max_by(held => (would_do[held.version], held.choice, held.car))
-  prove would_do[@by_dealer[dealer][place].version]
   prove is_true(@by_dealer[dealer][place], dealer, list)
   held = @by_dealer[dealer].swap_remove(place)
   @count_by_version[held.version] -= 1

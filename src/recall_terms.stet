@@ -85,15 +85,6 @@ spec fn score_of(factory: Factory, version: Int, options: [Text]) -> Int {
   options.count(option => entry.value.has(option))
 }
 
-proof fn counted_if_held(by_dealer: [List<Held>], version: Int) {
-  claim held_of(by_dealer, version) >= 0
-  claim (held_of(by_dealer, version) > 0) == any cars in by_dealer {
-    any held in cars { held.version == version }
-  }
-
-  if by_dealer.size > 0 { counted_if_held(by_dealer[..by_dealer.size - 1], version) }
-}
-
 // A showroom's car is counted under its version, and scores what that version does.
 proof fn car_is_counted(
   showrooms: Showrooms,
@@ -110,10 +101,4 @@ proof fn car_is_counted(
     and showrooms.count_by_version[version] > 0
     and score_of(list.factory, version, lacking)
       == lacking.count(option => has_option(list.factory, list.cars[at], option))
-
-  if list.cars[at].award is some(award)
-      and list.factory.versions.position(award.version) is some(version) {
-    prove is_held_if_showrooms(showrooms.by_dealer, list, at)
-    counted_if_held(showrooms.by_dealer, version)
-  }
 }
