@@ -238,7 +238,7 @@ fn BuildList.is_used_up(self, option: Str, purpose: Purpose) -> Bool {
 }
 
 // The options that no award for this purpose can have.
-pub fn BuildList.used_up_options(self, purpose: Purpose) -> List<Text> {
+pub fn BuildList.used_up_options(self, purpose: Purpose = :showroom) -> List<Text> {
   claim every option, limit in @factory.limits {
     result.has(option) == (@used_against(purpose, option) == limit)
   }
@@ -249,7 +249,7 @@ pub fn BuildList.used_up_options(self, purpose: Purpose) -> List<Text> {
 }
 
 // One of this version's options that has run out for this purpose, or none if there isn't one.
-pub fn BuildList.shortage(self, version: Str, purpose: Purpose) -> read Text? {
+pub fn BuildList.shortage(self, version: Str, purpose: Purpose = :showroom) -> read Text? {
   proved require @factory.versions.has(version)
   claim (result is none) == @can_build(version, purpose)
   claim if result is some(option) { @is_ruled_out_by(version, purpose, option) }
@@ -283,7 +283,7 @@ pub fn BuildList.has_cars_for(self, purpose: Purpose) -> Bool {
 }
 
 // The position of the next car for this dealer: one that was taken back, or else a new one.
-pub fn BuildList.free_car_for(self, dealer: Size, purpose: Purpose) -> Size? {
+pub fn BuildList.free_car_for(self, dealer: Size, purpose: Purpose = :showroom) -> Size? {
   claim (result is not none) == @has_free_car_for(dealer, purpose)
   claim if result is some(at) {
     at < @factory.production

@@ -48,7 +48,7 @@ test "a caller can make each change, and read a car's history" {
   outcome.cancel("B-17")
   outcome.set_limit("red", 1)
   expect outcome.list.cars[0].history.map(loss => loss.cause) == [new_cars.Cause.cancelled]
-  expect outcome.list.used_of("red") == 1
+  expect outcome.list.used_of("red") == 1 and outcome.list.shortage("Sport") == "red"
   expect outcome.why_waiting(1, 0) == :cancelled
   expect outcome.cancel("B-17") fails Refusal.order_cancelled
 }
