@@ -46,7 +46,8 @@ None.
   shortages in its explanation too.
 - An order that's verified late, or whose car was taken back, never takes another customer's car,
   even one further down the same list.
-- An order that's added can be cancelled, and so can one that isn't verified. Its id stays used.
+- An order that isn't verified can be cancelled. A refused change is named by its number from 1, and
+  its cells.
 - A change's count is a whole number from 0 to 4,294,967,295. Setting a limit to what it already is
   isn't refused. A cell that holds only spaces counts as filled.
 - Declines are fast enough at the cost that README.md gives.

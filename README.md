@@ -9,7 +9,8 @@ on its list that the factory's limits still allow.
     selling rate   = cars sold / (days in the period - days out of stock)
     days of supply = (in stock + in transit + awarded so far) / selling rate
 
-A declined car is offered to the other dealers in the same way, and every other award stands.
+A declined car is offered to the other dealers in the same way, and every other award stands. A late
+order, a cancellation or a new limit doesn't redraw the list either: see [Changes](#changes).
 
 A dealer is **short of history** if it was out of stock on at least one day of the period, and had
 something to sell on fewer than 7 days. It may then be ranked by the dealers' average, which is all
@@ -30,6 +31,7 @@ value, and a small dealer that's short of history may be ranked above its real p
     stet build
     tmp/main demo/march.json
     tmp/main demo/march.json --declines demo/declines.csv
+    tmp/main demo/march.json --changes demo/changes.csv
     tmp/main demo/march.json --csv
 
 The second run prints [demo/report.txt](demo/report.txt): the build list, the orders that still wait
@@ -57,13 +59,50 @@ including each order's `verified` and each choice's `quantity`.
 
 Declines are one CSV file with the columns `car` and `dealer`. Nothing is saved, and the same files
 always give the same list. So once a list is out, leave the month's file as it is, add each decline
-to the end of the CSV, and run the command again.
+or change to the end of its CSV, and run the command again. Every `--declines` row is applied before
+the first change, so once you have a file of changes, add later declines to that one.
 
 It exits with 1 for a mistake in a file, and 2 for a wrong argument or a file that can't be read.
 
 A month of 3,000 dealers and 100,000 cars takes under a second. If options run out before production
-does, each decline rereads every dealer's choices, on every run. That takes about 3 ms a decline with
-10 choices per dealer, and 40 ms with 200.
+does, each decline or change may reread every dealer's choices, on every run. That takes about 3 ms
+with 10 choices per dealer, and up to 40 ms with 200. With 10, a thousand changes take 1 to 6
+seconds, or 8 to 14 if each one raises or cuts a limit by thousands of cars.
+
+## Changes
+
+`--changes` names one CSV file like [demo/changes.csv](demo/changes.csv), oldest first, with the
+headings `change,dealer,car,order,version,option,count`.
+
+| Change | Cells filled | Meaning | In the library |
+|-|-|-|-|
+| `decline` | dealer, car | The same as a row of `--declines`. | `decline(car, dealer)` |
+| `order` | dealer, order, version | A new verified order, last on its dealer's list. | `add_order(dealer, id, version)` |
+| `verify` | order | Verifies an order, which keeps its place. | `verify(id)` |
+| `cancel` | order | Drops an order, and frees any car that it had. | `cancel(id)` |
+| `limit` | option, count | Raises or cuts an option's limit to count. | `set_limit(option, count)` |
+
+After each change:
+
+1. While an option is over its limit, a car that has it is taken back: a showroom's if there is one,
+   or else a customer's, whose order waits again.
+2. Waiting verified orders are served, counting only customers' cars against production and limits.
+   While an order lacks an option or a free car, a showroom car is taken back: one that has the most
+   of the options that it still lacks, and among those, its own dealer's if possible. The order's
+   turn, and the figures in its explanation, are from before that.
+3. What's free is shared among the showrooms.
+
+Where several cars would do, it's taken from the dealer that would rank last with one car fewer: the
+car furthest down its list, and then the highest-numbered. It keeps its number, and queues with the
+declined cars. That isn't a decline, so its dealer may get the car or the version again.
+
+A car's explanation ends with its history, such as "taken from Brook as Base for order C-6". A free
+car whose last event wasn't a decline is listed under "Freed, and no dealer can take them".
+
+A change is refused if it names an unknown change, dealer, version, option or order, has a cell
+wrongly empty or filled, gives a count that no limit could be, uses an id that was ever used,
+verifies a verified order, or verifies or cancels a cancelled one. The command then says which
+change and why, prints no list, and exits with 1.
 
 ## The library
 
@@ -80,24 +119,35 @@ pub fn list_after_a_decline(month_json: Str) -> Text {
 ```
 
 A `Month` is plain data that you can also build yourself. `outcome.list.cars` has each car's award,
-with the figures behind it, and `explain` puts one into words. In an award's `standing`, and in each
-of `outcome.standings`, `rate` is the rate that was used, and `is_rate_average` says whether it's the
-average. `outcome.why_waiting` says why an order has no car. `allocate` fails with a `Mistake`, and
-`decline` with a `Refusal`. The library does no input or output. [new_cars.stet](new_cars.stet)
-lists what it offers.
+with the figures behind it, and its `history`. `explain` puts those into words. In an award's
+`standing`, and in each of `outcome.standings`, `rate` is the rate that was used, and
+`is_rate_average` says whether it's the average. `outcome.why_waiting` says why an order has no car.
+A cancelled order stays in `outcome.dealers`, and its reason is `:cancelled`. Each change is a
+method of `outcome`. `allocate` fails with a `Mistake`, and a change with a `Refusal`. The library
+does no input or output. [new_cars.stet](new_cars.stet) lists what it offers.
 
 ## What's proved
 
 `allocate` refuses a month exactly when it has one of the mistakes that [NOTES.md](NOTES.md) lists.
-Neither it nor `decline` can crash or run forever, given enough memory.
+Neither it nor a decline or other change can crash or run forever, given enough memory.
 
-These hold of every allocation that the library returns, and after any declines:
+These hold of every allocation that the library returns, and after any declines and changes:
 
-- The list has no more cars than are produced, and no more of an option than its limit.
+- The list has no more cars than are produced, and no more of an option than its current limit.
 - A verified order waits only if other customers' cars use up the production, or one of its options.
-- An order is called waiting exactly when it has no car. The reason given is real: it isn't
-  verified, or the factory has none of the production or option that's named, or other customers'
-  cars alone use it all. They're never blamed if the car couldn't have been built without them.
+- An order is given a reason exactly when it has no car. The reason is real: it was cancelled, or it
+  isn't verified, or the factory has none of the production or option that's named, or other
+  customers' cars alone use it all. They're never blamed if the car couldn't have been built without
+  them.
+- A dealer loses a showroom car only to its own decline, to a cut that puts one of the car's
+  options over its limit, or to a verified order that lacked room: an option that the car had, or
+  else just a free car. Every other car keeps its number and its award.
+- A customer loses a car only by cancelling, or to a cut in one of its options that customers' cars
+  alone are over. A cut takes no more cars than it has to, nor more from customers.
+- An order, a verification, a cancellation or a limit is refused exactly when it names something
+  unknown, reuses an id, verifies a verified order or names a cancelled one, and then it changes
+  nothing. Otherwise it's recorded as given, and every other limit, and what every other order and
+  choice asks for, stay as they were. None of these changes counts as a decline.
 - Each dealer is ranked by the rate that the table at the top gives it, and is marked as having the
   average exactly when the table says so. Neither rate counts a day with nothing to sell.
 - With the same period and sales, more days out of stock never lower the rate that a dealer is
@@ -108,36 +158,42 @@ These hold of every allocation that the library returns, and after any declines:
 - No showroom car passes over a dealer with fewer days of supply that could have taken one, and the
   same holds among orders. Nor does an award pass over anything higher on the dealer's own list that
   was still open and could be built.
-- An award records its dealer's cars and rate as they were just before it. Each shortage that it
-  names was used up then, and ruled out something higher that the dealer still wanted. Every such
-  higher order or choice is accounted for by one of them.
+- An award records its dealer's cars and rate as they were just before it, and before any car was
+  taken back for it. Each shortage that it names was used up then, by customers' cars alone if it's
+  an order's, and ruled out something higher that the dealer still wanted. Every such higher order
+  or choice is accounted for by one of them.
 - The days of supply that are worked out for printing are cars over rate, to the nearest tenth.
-- No dealer gets more than it asked for, another version, or a car for an unverified order.
-- A dealer can decline any of its own showroom cars, and no other. That car never returns to it, and
-  no other award changes. A refused decline changes nothing.
+- No dealer gets more than it asked for, another version, or a car for an order that's unverified
+  or cancelled.
+- A dealer can decline any of its own showroom cars, and no other. That car never returns to its
+  showroom, and no other award changes. A refused decline changes nothing.
 - A decline closes that dealer's showroom choices of that version, and a closed choice gets no more
-  cars. Every other choice and verified order stays open until it's filled. A free car is only kept
-  from the dealers that declined it.
-- A car, new or declined, is left over only if no showroom can take it, given the awards already
-  made. Other awards might have built more cars, or filled more orders.
+  cars. Every other choice, and verified order that isn't cancelled, stays open until it's filled. A
+  free car is only kept from the showrooms that declined it.
+- A car, new, declined or freed, is left over only if no showroom can take it, given the awards
+  already made. Other awards might have built more cars, or filled more orders.
 
-The proofs start at a `Month` and the calls of `decline`, and stop at the `Allocation`'s data.
+The proofs start at a `Month` and the library's calls, and stop at the `Allocation`'s data.
 
 ## What's only tested
 
-- Reading the files, passing their declines on in order, and which mistake or refusal is named.
+- Reading the files, checking each change's cells, passing declines and changes on in order, and
+  which mistake or refusal is named.
 - The tie-breaks, and which free car is offered first.
+- Which car is taken back, where several would do.
 - Which option is named, when more than one of a version's options has run out.
-- Putting the proved figures and reasons into words and tables, and that printing doesn't crash.
+- Putting the proved figures and reasons, and each car's history, into words and tables, and that printing doesn't crash.
 
 The library is also compared with a slow model on 4,000 random months, in every award and every word
-of the report, before and after each decline. The built command is checked at the size above, and
-timed on one dealer's list of 40,000. Another project imports the library and runs the example.
+of the report, before and after each decline, and on 6,000 more after each of 15 random changes. The
+built command is checked at the size above, with and without a thousand changes, and timed on one
+dealer's list of 40,000. Another project imports the library and runs the example.
 
 ## What's checked at run time
 
 - The numbers in a month's file are checked against their ranges as it's read.
-- `why_waiting` and `list.left_of` panic if they're asked about an order or an option that the month
-  doesn't have. `explain` may panic, or name the wrong dealer, if its car is from another month.
+- `why_waiting`, `list.left_of` and `list.used_of` panic if they're asked about an order or an option
+  that the month doesn't have. `explain` may panic, or name the wrong dealer, if its car is from
+  another allocation.
 
 [NOTES.md](NOTES.md) has the decisions that the spec left open.

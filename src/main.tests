@@ -3,6 +3,7 @@ import server/scenarios { CommandResult, run_command, write_file }
 
 const march: [u8] = embed "../demo/march.json"
 const march_declines: [u8] = embed "../demo/declines.csv"
+const march_changes: [u8] = embed "../demo/changes.csv"
 const march_report: Str = embed "../demo/report.txt"
 
 fn with_demo(scene: fn()) {
@@ -98,18 +99,14 @@ test "each kind of change is read from its cells, and made in turn" with scenari
   with_demo(() => {
     var outcome = allocation.allocate(Month.from_json(march))
     outcome.decline(4, "Ashby")
-    outcome.add_order("Ashby", "A,1", "Sport")
+    outcome.add_order("Ashby", "A-1", "Sport")
     outcome.verify("C-5")
     outcome.cancel("B-17")
     outcome.set_limit("hybrid", 2)
-    expect run_changes("""
-      decline,Ashby,4,,,,
-      order,Ashby,,"A,1",Sport,,
-      verify,,,C-5,,,
-      cancel,,,B-17,,,
-      limit,,,,,hybrid,2
-      """)
+    write_file("changes.csv", march_changes)
+    expect run_command("march.json --changes changes.csv")
       == CommandResult { stdout: report.to_text(outcome) }
+    expect run_changes(`order,Cole,,"C,6",Base,,`).stdout.contains("for order C,6\n")
   })
 }
 

@@ -1,0 +1,6 @@
+change,dealer,car,order,version,option,count
+decline,Ashby,4,,,,
+order,Ashby,,A-1,Sport,,
+verify,,,C-5,,,
+cancel,,,B-17,,,
+limit,,,,,hybrid,2
