@@ -182,7 +182,8 @@ The proofs start at a `Month` and the library's calls, and stop at the `Allocati
 - The tie-breaks, and which free car is offered first.
 - Which car is taken back, where several would do.
 - Which option is named, when more than one of a version's options has run out.
-- Putting the proved figures and reasons, and each car's history, into words and tables, and that printing doesn't crash.
+- Putting the proved figures and reasons, and each car's history, into words and tables, and that
+  printing doesn't crash.
 
 The library is also compared with a slow model on 4,000 random months, in every award and every word
 of the report, before and after each decline, and on 6,000 more after each of 15 random changes. The
@@ -192,8 +193,8 @@ dealer's list of 40,000. Another project imports the library and runs the exampl
 ## What's checked at run time
 
 - The numbers in a month's file are checked against their ranges as it's read.
-- `why_waiting`, `list.left_of` and `list.used_of` panic if they're asked about an order or an option
-  that the month doesn't have. `explain` may panic, or name the wrong dealer, if its car is from
-  another allocation.
+- `why_waiting`, `list.left_of` and `list.used_of` panic if they're asked about an order or an
+  option that the month doesn't have. `explain` may panic, or name the wrong dealer, if its car is
+  from another allocation.
 
 [NOTES.md](NOTES.md) has the decisions that the spec left open.
