@@ -1,7 +1,13 @@
 # Notes
 
 ## Open questions about the spec
-None.
+What should happen when an order that has a car is amended to a version with a used-up option? The
+ticket that added `amend` says that the car becomes the new version, but rule 1 forbids going over
+a limit. For now:
+- If showroom cars hold the option, they're taken back, as for a late order (rule 8).
+- If other customers' cars alone use it up, or its limit is 0, the amendment is refused, and the
+  customer keeps the car as it was. Accepting it would break rule 1, 10 or 11. The ticket doesn't
+  list this refusal, and like any other, it stops the command from printing a list.
 
 ## Rules that must always hold
 1. The factory is never asked for more cars than it makes, or for more of an option than it has.
@@ -15,9 +21,13 @@ None.
    loses one.
 7. If I'm short of history, I'm ranked no slower than the dealers' average, nor than my own rate.
 8. I lose a showroom car only to my own decline, a cut in one of its options, or an order that
-   lacked room. Every other car keeps its number, dealer and version.
+   lacked room. Every other car keeps its number, its dealer and, unless its own order is amended,
+   its version.
 9. My customer loses a car only by cancelling, or to a cut that taking back every showroom car
    couldn't meet.
+10. My customer who switches version keeps their place on my list, and any car that they had, under
+    the same number.
+11. No other customer's car changes because of an amendment.
 
 ## Other rules
 - A car for a customer's order adds to the dealer's supply, like any award, and can't be declined.
@@ -46,6 +56,9 @@ None.
   shortages in its explanation too.
 - An order that's verified late, or whose car was taken back, never takes another customer's car,
   even one further down the same list.
+- An amended car gets the options that it needs before any waiting order is served, whichever dealer
+  is needier. An order with no car can be amended to any version, even one that can't be built.
+- A cancelled order can't be amended, even to the version that it already has.
 - An order that isn't verified can be cancelled. A refused change is named by its number from 1, and
   its cells.
 - A change's count is a whole number from 0 to 4,294,967,295. Setting a limit to what it already is
