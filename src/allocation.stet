@@ -63,6 +63,7 @@ pub table Refusal  | message: Str {
   no_such_order    | "no order has that id"
   already_verified | "the order is already verified"
   order_cancelled  | "the order was cancelled"
+  option_used_up   | "its car would go over an option's limit, even with no showroom cars"
 }
 
 // Why a customer's order has no car.

@@ -260,7 +260,7 @@ spec fn Allocation.is_in_way_of(self, car: Car, order: Request) -> Bool {
 spec fn Allocation.may_take_back(self, car: Car, cause: Cause) -> Bool {
   match cause {
     :declined => false
-    :cancelled => is_for_customer(car)
+    :cancelled | :amended(_) => is_for_customer(car)
     :order(request) => @is_in_way_of(car, request)
     :cut(option) => has_option(@list.factory, car, option)
   }

@@ -16,12 +16,13 @@ pub data Award {
   shortages: List<Text> = [],  // used-up options that ruled out what the dealer listed higher
 }
 
-// Why a car was taken from a dealer.
+// Why a car's award ended.
 pub type Cause =
   | declined
   | cancelled       // the order that it filled was cancelled
   | order(Request)  // this order lacked room
   | cut(Text)       // this option's limit was cut
+  | amended(Text)   // its order switched to this version, and kept the car
 
 // An award that a car once had, and why it ended.
 pub data Loss { request: Request, version: Text, cause: Cause }
@@ -30,7 +31,7 @@ pub data Loss { request: Request, version: Text, cause: Cause }
 pub data Car {
   award: Award?,               // none if it was taken back, and nobody has taken it since
   declined: List<Award> = [],  // the awards that were declined, oldest first
-  history: List<Loss> = [],    // each time that it was declined or taken back, oldest first
+  history: List<Loss> = [],    // each decline, taking back or amendment, oldest first
 }
 
 pub fn Car.was_declined_by(self, dealer: Size) -> Bool {
@@ -257,6 +258,14 @@ pub fn BuildList.shortage(self, version: Str, purpose: Purpose = :showroom) -> r
   @factory.versions[version].first_where(option => @is_used_up(option, purpose))
 }
 
+// Whether a customer's car could go from one version to another, if showroom cars gave way.
+pub fn BuildList.can_switch(self, from: Str, to: Str) -> Bool {
+  proved require @factory.versions.has(from) and @factory.versions.has(to)
+
+  kept = @factory.versions[from]
+  @factory.versions[to].all(option => kept.has(option) or not @is_used_up(option, :customer))
+}
+
 pub fn BuildList.can_build_any(self, purpose: Purpose) -> Bool {
   claim result or every version, _ in @factory.versions { not @can_build(version, purpose) }
 
@@ -301,7 +310,7 @@ pub fn BuildList.free_car_for(self, dealer: Size, purpose: Purpose = :showroom) 
   if @cars.size < @factory.production { @cars.size } else { none }
 }
 
-// Awards the car that `free_car_for` named.
+// Awards the car that `free_car_for` named, or gives an amended order its own car back.
 pub fn BuildList.assign(edit self, at: Size, take award: Award) {
   require at < @factory.production, at == @cars.size or @cars[at].award is none
   proved require @factory.versions.has(award.version) and @can_build(award.version, :showroom)

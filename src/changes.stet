@@ -99,12 +99,41 @@ pub fn Allocation.cancel(edit self, id: Str) fails Refusal {
   order = @find_order(id) else fail Refusal.no_such_order
   if @withdrawn.has(order) { fail Refusal.order_cancelled }
 
-  if @list.cars.find_where(car => car.award?.request == order) is some(at) {
-    _ = @take_back(at, :cancelled)
-  }
-
+  if @find_car(order) is some(at) { _ = @take_back(at, :cancelled) }
   @withdrawn.add(order)
   @settle()
+}
+
+// Switches an order to another version. It keeps its place on its dealer's list, and any car that
+// it has. That's refused if the car would need an option that other customers' cars use up.
+pub fn Allocation.amend(edit self, id: Str, version: Str) fails Refusal {
+  order = @find_order(id) else fail Refusal.no_such_order
+  if @withdrawn.has(order) { fail Refusal.order_cancelled }
+  if not @list.factory.versions.has(version) { fail Refusal.no_such_version }
+  if @version_of(order) == version { return }
+
+  if @find_car(order) is some(at) {
+    if not @list.can_switch(@version_of(order), version) { fail Refusal.option_used_up }
+    @switch_car(at, version)
+  } else {
+    @dealers[order.dealer].orders[order.position].version = version
+  }
+
+  @settle()
+}
+
+// Changes the version of a customer's car and of its order, and takes back any showroom cars that
+// are in the way. The car is freed first, so that its own options don't count against it.
+fn Allocation.switch_car(edit self, at: Size, version: Str) {
+  before = @list.cars[at].award else panic("only an awarded car is switched")
+  award = Award { ..before, version }
+  dealer = @take_back(at, :amended(version))
+  @dealers[dealer].orders[award.request.position].version = version
+
+  var showrooms: Showrooms? = none
+  _ = @make_room(award, edit showrooms)
+  @list.assign(at, award)
+  @standings[dealer].cars += 1
 }
 
 // Raises or cuts an option's limit. A cut takes back showrooms' cars before any customer's.
@@ -207,6 +236,11 @@ fn Allocation.find_order(self, id: Str) -> Request? {
   }
 
   none
+}
+
+// The position of an order's car, if it has one.
+fn Allocation.find_car(self, order: Request) -> Size? {
+  @list.cars.find_where(car => car.award?.request == order)
 }
 
 // Takes back showroom cars until an order has its options and a free car. It returns the dealers

@@ -231,3 +231,137 @@ test "the largest limit can be set, and an unknown option can't" {
   outcome.set_limit("red", u32.max_value())
   expect lines_of(outcome).has("red 2 4294967295")
 }
+
+test "an amended order keeps its car and its explanation, and releases its options" {
+  var outcome = march()
+  outcome.amend("C-4", "Base")
+  expect moved(march(), outcome) == ["2 Cole Base C-4"]
+  expect why(outcome, 2)
+    == "lowest supply, 45.0 days (6 cars, 4 sold in 30 days); "
+      + "no sunroof left for an earlier order; order C-4 changed from Eco to Base"
+  expect lines_of(outcome).has("hybrid 3 4")
+  expect outcome.dealers[2].orders[1] == ordered("C-4", "Base")
+}
+
+test "amending an order to its own version changes nothing" {
+  var outcome = march()
+  (id, version) = each(("C-4", "Eco"), ("B-17", "Top"), ("C-3", "Top"), ("C-5", "Eco"))
+  outcome.amend(id, version)
+  expect lines_of(outcome) == lines_of(march())
+}
+
+test "an option that an amendment releases goes to an order that was waiting" {
+  var outcome = march()
+  outcome.amend("B-17", "Eco")
+  expect moved(march(), outcome) == ["1 Brook Eco B-17", "7 Cole Top C-3"]
+  expect why(outcome, 1)
+    == "lowest supply, 4.0 days (2 cars, 15 sold in 30 days); order B-17 changed from Top to Eco"
+  expect why(outcome, 7)
+    == "lowest supply, 52.5 days (7 cars, 4 sold in 30 days); taken from Ashby as Eco for order C-3"
+  expect lines_of(outcome)
+    .join("\n")
+    .contains("Order Dealer Version Why\nC-5 Cole Eco not verified\n\n")
+}
+
+test "a waiting order that's amended is served, and no history records the amendment" {
+  var outcome = march()
+  outcome.amend("C-3", "Base")
+  expect moved(march(), outcome) == ["10 Cole Base C-3"]
+  expect why(outcome, 10)
+    == "lowest supply, 52.5 days (7 cars, 4 sold in 30 days); "
+      + "taken from Brook as Base for order C-3"
+}
+
+test "an unverified order stays unverified when it's amended" {
+  var outcome = march()
+  outcome.amend("C-5", "Base")
+  expect moved(march(), outcome).is_empty()
+  expect lines_of(outcome).has("C-5 Cole Base not verified")
+}
+
+test "a car's history keeps the versions that each amendment named" {
+  var outcome = march()
+  outcome.set_limit("red", 3)
+  outcome.amend("C-4", "Sport")
+  expect moved(march(), outcome) == ["2 Cole Sport C-4"]
+  expect lines_of(outcome).has("red 3 3") and lines_of(outcome).has("hybrid 3 4")
+
+  outcome.amend("C-4", "Base")
+  outcome.cancel("C-4")
+  expect moved(march(), outcome) == ["2 Ashby Sport choice 1"]
+  expect why(outcome, 2)
+    == "lowest supply, 5.0 days (4 cars, 8 sold in 10 days); order C-4 changed from Eco to Sport; "
+      + "order C-4 changed from Sport to Base; order C-4 cancelled"
+}
+
+// Ashby's customer has the only red car, and Brook wants one for its showroom.
+fn one_red_car(production: u32, brook_stock: u32 = 5) -> Allocation {
+  allocate(month_of(factory(production, red: 1), [
+    dealer_named("Ashby", sold: 30, in_stock: 2, orders: [ordered("A-1", "Sport")]),
+    dealer_named("Brook", sold: 30, in_stock: brook_stock, choices: [wants(1, "Sport")]),
+  ]))
+}
+
+test "an option that an amendment releases goes to a showroom" {
+  var outcome = one_red_car(2)
+  expect outcome.list.cars.size == 1
+  outcome.amend("A-1", "Base")
+  expect moved(one_red_car(2), outcome) == ["1 Ashby Base A-1", "2 Brook Sport choice 1"]
+  expect why(outcome, 2) == "lowest supply, 5.0 days (5 cars, 30 sold in 30 days)"
+}
+
+test "an amended order's car isn't offered to a waiting order, however needy" {
+  before = one_red_car(1, brook_stock: each(5, 0))
+  var outcome = copy before
+  outcome.add_order("Brook", "B-1", "Base")
+  outcome.amend("A-1", "Base")
+  expect moved(before, outcome) == ["1 Ashby Base A-1"]
+  expect lines_of(outcome).has("B-1 Brook Base other orders took all the production")
+}
+
+test "an amended car takes an option from a showroom, and still keeps its own number" {
+  var outcome = march()
+  outcome.amend("C-4", "Sport")
+  expect moved(march(), outcome) == ["2 Cole Sport C-4", "4 Ashby Eco choice 2"]
+  expect why(outcome, 4).ends_with("; taken from Ashby as Sport for order C-4")
+  expect lines_of(outcome).has("red 2 2") and lines_of(outcome).has("hybrid 4 4")
+}
+
+test "an amendment isn't a decline, so the dealer's showroom may get the old version" {
+  before = allocate(month_of(factory(2, red: 1), [
+    dealer_named("A", orders: [ordered("1", "Sport")], choices: [wants(1, "Sport")]),
+  ]))
+  var outcome = copy before
+  outcome.amend("1", "Base")
+  expect moved(before, outcome) == ["1 A Base 1", "2 A Sport choice 1"]
+}
+
+test "a car can keep a used-up option, but can't gain one that showrooms can't give up" {
+  var outcome = one_red_car(1)
+  outcome.set_limit("hybrid", 0)
+  expect outcome.amend("A-1", "Top") fails :option_used_up
+  outcome.set_limit("hybrid", 1)
+  outcome.amend("A-1", "Top")
+  expect moved(one_red_car(1), outcome) == ["1 Ashby Top A-1"]
+}
+
+test "an order with no car can be amended to a version that other customers crowd out" {
+  var outcome = march()
+  outcome.amend("C-5", "Top")
+  outcome.verify("C-5")
+  expect moved(march(), outcome).is_empty()
+  expect lines_of(outcome).has("C-5 Cole Top no sunroof left after other orders")
+}
+
+test "a refused amendment changes nothing" {
+  var outcome = march()
+  expect outcome.amend("C-9", "Base") fails :no_such_order
+  expect outcome.amend("C-4", "Van") fails :no_such_version
+  expect outcome.amend("C-4", "Top") fails :option_used_up  // B-17 has the only sunroof.
+  expect lines_of(outcome) == lines_of(march()) and outcome.dealers == march().dealers
+
+  outcome.cancel("C-4")
+  before = lines_of(outcome)
+  expect outcome.amend("C-4", each("Base", "Eco")) fails :order_cancelled
+  expect lines_of(outcome) == before
+}

@@ -31,6 +31,8 @@ fn explain_loss(dealers: [Dealer], loss: Loss) -> Text {
   match loss.cause {
     :declined => "declined by {dealer.name} as {loss.version}"
     :cancelled => "{describe_request(dealer, loss.request)} cancelled"
+    :amended(version) =>
+      "{describe_request(dealer, loss.request)} changed from {loss.version} to {version}"
     :cut(option) => "{taken} when {option} was cut"
     :order(request) => "{taken} for {describe_request(dealers[request.dealer], request)}"
   }
