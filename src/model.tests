@@ -15,7 +15,7 @@ data Model {
   plan: Month,
   cars: List<Want?> = [],
   declines: List<Decline> = [],
-  events: List<Event> = [],  // each time that a car became free, oldest first
+  events: List<Event> = [],  // each time that a car became free or changed version, oldest first
   cancelled: List<Text> = [],
   reasons: Map<Int, Text> = Map(),  // for each car's latest award, written just before it was made
 }
@@ -149,23 +149,48 @@ fn Model.set_limit(edit self, option: Str, count: u32) {
   }
 }
 
+fn Model.take_one_for(edit self, order: Want, lacking: [Text]) {
+  showroom = @awards().filter(((_, want)) => not want.is_order)
+  helps = showroom.map(
+    ((_, want)) => (
+      lacking.count(option => @plan.factory.versions[want.version].has(option)),
+      want.dealer == order.dealer,
+    )
+  )
+  var best = List<(Int, Want)>()
+  for at, award in showroom {
+    if helps.max() == helps[at] { best.push(award) }
+  }
+
+  @take_one_of(best, "for order {@plan.dealers[order.dealer].orders[order.position].id}")
+}
+
 fn Model.make_room(edit self, order: Want) {
   while not @lacking(order.version, @cars).is_empty() or @car_for(order) is none {
-    lacking = @lacking(order.version, @cars)
-    showroom = @awards().filter(((_, want)) => not want.is_order)
-    helps = showroom.map(
-      ((_, want)) => (
-        lacking.count(option => @plan.factory.versions[want.version].has(option)),
-        want.dealer == order.dealer,
-      )
-    )
-    var best = List<(Int, Want)>()
-    for at, award in showroom {
-      if helps.max() == helps[at] { best.push(award) }
-    }
-
-    @take_one_of(best, "for order {@plan.dealers[order.dealer].orders[order.position].id}")
+    @take_one_for(order, @lacking(order.version, @cars))
   }
+}
+
+fn Model.over_limit(self, cars: [Want?]) -> List<Text> {
+  @plan.factory.limits.keys().filter(one => @used(one, cars) > @plan.factory.limits[one])
+}
+
+// The model after an amendment, or none if customers' cars alone would then be over a limit.
+fn Model.amended(self, order: Want, version: Str) -> Model? {
+  var after = copy self
+  after.plan.dealers[order.dealer].orders[order.position].version = version
+  car = @cars.find(order) else return after
+  if version == order.version { return after }
+
+  id = @plan.dealers[order.dealer].orders[order.position].id
+  after.cars[car] = Want { ..order, version }
+  after.events.push(Event { car, words: "order {id} changed from {order.version} to {version}" })
+  if not after.over_limit(after.customers_cars()).is_empty() { return none }
+  while not after.over_limit(after.cars).is_empty() {
+    after.take_one_for(order, after.over_limit(after.cars))
+  }
+
+  after
 }
 
 fn Model.award_all(edit self) {
@@ -366,7 +391,7 @@ fn Model.orders(self) -> List<Want> {
 
 // Makes one change in both, and leaves it to the caller to have the model award cars.
 fn make_random_change(edit rng: random.Rng, edit model: Model, edit real: Allocation) {
-  match rng.below(7) {
+  match rng.below(9) {
     0 => {
       (car, want) = rng.choice(model.awards().filter(((_, one)) => not one.is_order)) else return
       real.decline(car + 1, "{want.dealer}")
@@ -402,6 +427,19 @@ fn make_random_change(edit rng: random.Rng, edit model: Model, edit real: Alloca
       real.set_limit(option, count)
       model.set_limit(option, count)
     }
+    5 | 6 => {
+      order = rng.choice(model.orders()) else return
+      id = model.plan.dealers[order.dealer].orders[order.position].id
+      version = version_names[rng.below(4)]
+      if model.cancelled.has(id) {
+        expect real.amend(id, version) fails :order_cancelled
+      } else if model.amended(order, version) is some(after) {
+        real.amend(id, version)
+        model = after
+      } else {
+        expect real.amend(id, version) fails :option_used_up
+      }
+    }
     else => {
       dealer = rng.below(model.plan.dealers.size)
       id = "{dealer}-{model.plan.dealers[dealer].orders.size}"
@@ -427,7 +465,7 @@ test "the library agrees with the model after each change" {
 
     var real = allocate(model.plan)
     model.award_all()
-    for _ in 0..15 {
+    for _ in 0..20 {
       make_random_change(edit rng, edit model, edit real)
       model.award_all()
       expect cars_of(real) == model.cars
@@ -437,7 +475,7 @@ test "the library agrees with the model after each change" {
     events.append(model.events)
   }
 
-  for words in ["declined", "for order", "cancelled", "was cut"] {
+  for words in ["declined", "for order", "cancelled", "was cut", "changed from"] {
     expect events.count(event => event.words.contains(words)) > 300
   }
 }
