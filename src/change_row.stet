@@ -24,6 +24,7 @@ table Kind | filled: [Str] {
   verify   | ["order"]
   cancel   | ["order"]
   limit    | ["option", "count"]
+  amend    | ["order", "version"]
 }
 
 fn ChangeRow.cells(self) -> List<(Str, Str)> {
@@ -57,6 +58,7 @@ pub fn ChangeRow.apply_to(self, edit outcome: Allocation) fails BadRow {
       :verify => outcome.verify(@order)
       :cancel => outcome.cancel(@order)
       :limit => outcome.set_limit(@option, read_count(@count))
+      :amend => outcome.amend(@order, @version)
     }
   } catch Refusal(refusal) {
     fail BadRow { reason: refusal.message }

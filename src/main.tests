@@ -103,10 +103,20 @@ test "each kind of change is read from its cells, and made in turn" with scenari
     outcome.verify("C-5")
     outcome.cancel("B-17")
     outcome.set_limit("hybrid", 2)
+    outcome.amend("C-4", "Base")
     write_file("changes.csv", march_changes)
     expect run_command("march.json --changes changes.csv")
       == CommandResult { stdout: report.to_text(outcome) }
     expect run_changes(`order,Cole,,"C,6",Base,,`).stdout.contains("for order C,6\n")
+  })
+}
+
+test "an amendment is printed, unless it's to the same version or is refused" with scenarios {
+  with_demo(() => {
+    expect run_changes("amend,,,C-4,Base,,").stdout.contains("order C-4 changed from Eco to Base\n")
+    expect run_changes("amend,,,C-4,Eco,,") == run_command("march.json")
+    expect run_changes("cancel,,,C-4,,,\namend,,,C-4,Base,,")
+      == refused("changes.csv: change 2 (amend,,,C-4,Base,,) is refused: the order was cancelled")
   })
 }
 
@@ -140,8 +150,14 @@ test "a refused change is named, with the reason, and no list is printed" with s
       ("order,Cole,,,Base,,", "order must be filled"),
       ("cancel,Cole,,C-4,,,", "dealer must be empty"),
       ("cancel,,,C-4,,, ", "count must be empty"),
-      ("Cancel,,,C-4,,,", "a change is one of decline, order, verify, cancel, limit"),
-      (",,,,,,", "a change is one of decline, order, verify, cancel, limit"),
+      ("amend,,,C-9,Base,,", "no order has that id"),
+      ("amend,,,C-4,Van,,", "the factory has no such version"),
+      ("amend,,,C-4,,,", "version must be filled"),
+      ("amend,Cole,,C-4,Base,,", "dealer must be empty"),
+      ("amend,,,A-1,Base,,", "the order was cancelled"),
+      ("amend,,,C-4,Top,,", "its car would go over an option's limit, even with no showroom cars"),
+      ("Cancel,,,C-4,,,", "a change is one of decline, order, verify, cancel, limit, amend"),
+      (",,,,,,", "a change is one of decline, order, verify, cancel, limit, amend"),
     ]
     for (row, reason) in cases {
       expect run_changes("decline,Ashby,4,,,,\norder,Ashby,,A-1,Sport,,\ncancel,,,A-1,,,\n{row}\n")
