@@ -51,6 +51,11 @@ test "a caller can make each change, and read a car's history" {
   expect outcome.list.used_of("red") == 1 and outcome.list.shortage("Sport") == "red"
   expect outcome.why_waiting(1, 0) == :cancelled
   expect outcome.cancel("B-17") fails Refusal.order_cancelled
+
+  expect outcome.amend("C-4", "Sport") fails Refusal.option_used_up
+  outcome.amend("C-4", "Base")
+  expect outcome.list.cars[1].history.map(loss => (loss.version, loss.cause))
+    == [("Eco", new_cars.Cause.amended("Base"))]
 }
 
 test "a caller can tell whether a dealer was ranked by its own rate or the average" {

@@ -9,7 +9,7 @@ import resource
 import subprocess
 from collections import Counter
 
-DEALERS, PRODUCTION, DECLINES, CHANGES = 3_000, 100_000, 2_000, 1_000
+DEALERS, PRODUCTION, DECLINES, CHANGES, AMENDMENTS = 3_000, 100_000, 2_000, 1_000, 200
 
 rng = random.Random(1)
 options = [f"option {n}" for n in range(20)]
@@ -69,6 +69,19 @@ def cpu_seconds():
     return usage.ru_utime + usage.ru_stime
 
 
+def timed_list(*arguments):
+    start = cpu_seconds()
+    return build_list(*arguments), cpu_seconds() - start
+
+
+def timed_changes(rows):
+    with open("changes.csv", "w", encoding="utf-8", newline="") as file:
+        writer = csv.DictWriter(file, "change,dealer,car,order,version,option,count".split(","))
+        writer.writeheader()
+        writer.writerows(rows)
+    return timed_list("--changes", "changes.csv")
+
+
 def check_changes(before, limits):
     """Makes changes of every kind, with some deep cuts, and checks the list against the result."""
     changed, new_limits = copy.deepcopy(dealers), dict(limits)
@@ -101,15 +114,8 @@ def check_changes(before, limits):
             row.update(order=order["id"])
         rows.append(row)
 
-    with open("changes.csv", "w", encoding="utf-8", newline="") as file:
-        writer = csv.DictWriter(file, "change,dealer,car,order,version,option,count".split(","))
-        writer.writeheader()
-        writer.writerows(rows)
-    start = cpu_seconds()
-    build_list()
-    middle = cpu_seconds()
-    after = build_list("--changes", "changes.csv")
-    plain_time, changes_time = middle - start, cpu_seconds() - middle
+    _, plain_time = timed_list()
+    after, changes_time = timed_changes(rows)
     check_rules(after, new_limits, changed)
 
     # A car whose award isn't as it was has a history that says why.
@@ -120,6 +126,43 @@ def check_changes(before, limits):
 
     # Comparing two runs makes this independent of the machine's speed.
     assert changes_time < 500 * plain_time, f"{changes_time:.1f} s, against {plain_time:.2f} s"
+
+
+def check_amendments(before, limits):
+    """Switches many orders' versions, and times that against late orders for the same versions."""
+    changed = copy.deepcopy(dealers)
+    orders = [(name, order) for name, dealer in changed.items() for order in dealer["orders"]]
+
+    # Only showrooms can use up these versions' options, so no amendment is refused.
+    wanted = Counter(option for _, order in orders for option in versions[order["version"]])
+    roomy = [
+        version
+        for version, needs in versions.items()
+        if all(wanted[option] + AMENDMENTS <= limits[option] for option in needs)
+    ]
+    amendments, late_orders = [], []
+    picker = random.Random(2)
+    for name, order in picker.sample(orders, AMENDMENTS):
+        order["version"] = picker.choice(roomy)
+        row = {"order": order["id"], "version": order["version"]}
+        amendments.append({**row, "change": "amend"})
+        late_orders.append({**row, "change": "order", "dealer": name, "order": f"{order['id']}+"})
+
+    after, amend_time = timed_changes(amendments)
+    check_rules(after, limits, changed)
+
+    # Every customer has the same car, and only an amended one has a new version or explanation.
+    by_number = {car["Car"]: car for car in after}
+    new_versions = {f"order {row['order']}": row["version"] for row in amendments}
+    for car in before:
+        if car["For"].startswith("order"):
+            version, why = new_versions.get(car["For"], car["Version"]), car["Why"]
+            if version != car["Version"]:
+                why += f"; {car['For']} changed from {car['Version']} to {version}"
+            assert by_number[car["Car"]] == {**car, "Version": version, "Why": why}
+
+    _, order_time = timed_changes(late_orders)
+    assert amend_time < 3 * order_time, f"{amend_time:.1f} s, against {order_time:.1f} s"
 
 
 def check_month(limits):
@@ -140,6 +183,7 @@ def check_month(limits):
     assert all(by_number[car["Car"]] == car for car in before if car["Car"] not in declined)
     assert all(car["Dealer"] != declined.get(car["Car"]) for car in after)
     check_changes(before, limits)
+    check_amendments(before, limits)
     return len(after)
 
 
