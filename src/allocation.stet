@@ -2,7 +2,7 @@
 part allocation_terms, changes
 
 import ./build_list {
-  Award, BuildList, Car, Cause, Purpose, Request, fills, goes_to, has_option, is_for_customer,
+  Award, BuildList, Car, Cause, Loss, Purpose, Request, fills, goes_to, has_option, is_for_customer,
   is_for_showroom, needs_option,
 }
 import ./line { Line }

@@ -226,6 +226,24 @@ spec fn only_yields_to_orders(before: Car, after: Car) -> Bool {
     or (is_for_showroom(before) and was_taken_for_order(before, after))
 }
 
+// Whether this order now asks for this version, and nothing else about any dealer has changed.
+spec fn is_amended(before: [Dealer], after: [Dealer], order: Request, version: Str) -> Bool {
+  before.get(order.dealer) is some(dealer)
+    and dealer.orders.get(order.position) is some(was)
+    and after.get(order.dealer) is some(now)
+    and after == before.with_item_at(order.dealer, Dealer { ..dealer, orders: now.orders })
+    and now.orders == dealer.orders.with_item_at(order.position, Order { ..was, version })
+}
+
+// Whether a car has the award that it had, but for its version, and its history has gained that.
+spec fn was_switched(before: Car, after: Car, version: Str) -> Bool {
+  before.award is some(award)
+    and after.award == Award { ..award, version }
+    and after.history
+      == before.history
+        + [Loss { request: award.request, version: award.version, cause: :amended(version) }]
+}
+
 // What any run of awards preserves, including those that make room for themselves.
 spec fn Allocation.only_serves(self, before: Allocation) -> Bool {
   @keeps_plan_of(before) and every at, car in before.list.cars {

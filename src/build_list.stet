@@ -105,6 +105,14 @@ pub spec fn BuildList.can_build(self, version: Str, purpose: Purpose) -> Bool {
   }
 }
 
+// Whether the other customers' cars leave one of each of a version's options for this customer's.
+pub spec fn BuildList.has_room_to_switch(self, car: Car, version: Str) -> Bool {
+  every option, limit in @factory.limits {
+    not needs_option(@factory, version, option)
+      or @used_by_orders(option) - Int(has_option(@factory, car, option)) < limit
+  }
+}
+
 // Whether this version has this option, and the cars that count for this purpose use it all.
 pub spec fn BuildList.is_ruled_out_by(self, version: Str, purpose: Purpose, option: Str) -> Bool {
   needs_option(@factory, version, option)
@@ -261,6 +269,11 @@ pub fn BuildList.shortage(self, version: Str, purpose: Purpose = :showroom) -> r
 // Whether a customer's car could go from one version to another, if showroom cars gave way.
 pub fn BuildList.can_switch(self, from: Str, to: Str) -> Bool {
   proved require @factory.versions.has(from) and @factory.versions.has(to)
+  claim result == every option, limit in @factory.limits {
+    not needs_option(@factory, to, option)
+      or needs_option(@factory, from, option)
+      or @used_by_orders(option) < limit
+  }
 
   kept = @factory.versions[from]
   @factory.versions[to].all(option => kept.has(option) or not @is_used_up(option, :customer))

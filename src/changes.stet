@@ -107,6 +107,47 @@ pub fn Allocation.cancel(edit self, id: Str) fails Refusal {
 // Switches an order to another version. It keeps its place on its dealer's list, and any car that
 // it has. That's refused if the car would need an option that other customers' cars use up.
 pub fn Allocation.amend(edit self, id: Str, version: Str) fails Refusal {
+  claim never panics
+  claim terminates
+  claim never uses BuildList.assign except [Allocation.give, Allocation.switch_car]
+  claim never uses BuildList.take_back except [Allocation.take_back]
+  claim if fails
+      or ((old self).find_order(id) is some(order)
+        and asked_version(old @dealers, order) == version) {
+    identical(self, old self)
+  } else {
+    @is_settled() and @keeps_records_of(old self)
+  }
+
+  claim succeeds
+    == ((old self).find_order(id) is some(order)
+      and not (old @withdrawn).has(order)
+      and (old @list.factory).versions.has(version)
+      and every car in old @list.cars {
+        if fills(car, order) { (old @list).has_room_to_switch(car, version) }
+      })
+
+  claim identical(@list.factory, old @list.factory) and identical(@withdrawn, old @withdrawn)
+  claim if succeeds {
+    (old self).find_order(id) is some(order)
+      and is_amended(old @dealers, @dealers, order, version)
+      and every at, car in old @list.cars {
+        if not fills(car, order) {
+          only_yields_to_orders(car, @list.cars[at])
+        } else {
+          car.award?.version == version or was_switched(car, @list.cars[at], version)
+        }
+      }
+  }
+
+  // Whatever is asked for, no customer loses a car, and nobody else's changes at all.
+  claim every at, car in old @list.cars {
+    if car.award is some(award) and award.request.purpose is :customer {
+      fills(@list.cars[at], award.request)
+        and (@list.cars[at] == car or (old self).find_order(id) == award.request)
+    }
+  }
+
   order = @find_order(id) else fail Refusal.no_such_order
   if @withdrawn.has(order) { fail Refusal.order_cancelled }
   if not @list.factory.versions.has(version) { fail Refusal.no_such_version }
@@ -125,6 +166,18 @@ pub fn Allocation.amend(edit self, id: Str, version: Str) fails Refusal {
 // Changes the version of a customer's car and of its order, and takes back any showroom cars that
 // are in the way. The car is freed first, so that its own options don't count against it.
 fn Allocation.switch_car(edit self, at: Size, version: Str) {
+  proved require at < @list.cars.size and is_for_customer(@list.cars[at])
+  proved require @list.factory.versions.has(version)
+    and @list.has_room_to_switch(@list.cars[at], version)
+  claim identical(@list.factory, old @list.factory) and identical(@withdrawn, old @withdrawn)
+  claim @keeps_records_of(old self)
+  claim (old @list.cars)[at].award is some(award)
+    and is_amended(old @dealers, @dealers, award.request, version)
+  claim was_switched((old @list.cars)[at], @list.cars[at], version)
+  claim every other, car in old @list.cars {
+    other == at or only_yields_to_orders(car, @list.cars[other])
+  }
+
   before = @list.cars[at].award else panic("only an awarded car is switched")
   award = Award { ..before, version }
   dealer = @take_back(at, :amended(version))
@@ -240,6 +293,13 @@ fn Allocation.find_order(self, id: Str) -> Request? {
 
 // The position of an order's car, if it has one.
 fn Allocation.find_car(self, order: Request) -> Size? {
+  claim if result is some(at) { at < @list.cars.size and fills(@list.cars[at], order) }
+  claim if order.purpose is :customer {
+    every at, car in @list.cars {
+      if fills(car, order) { result == at }
+    }
+  }
+
   @list.cars.find_where(car => car.award?.request == order)
 }
 
@@ -252,6 +312,7 @@ fn Allocation.make_room(edit self, award: Award, edit showrooms: Showrooms?) -> 
   claim @list.can_build(award.version, :showroom)
     and @list.has_free_car_for(award.request.dealer, :customer)
   claim @only_serves(old self) and @keeps_customers_of(old self) and @is_indexed_by(showrooms)
+  claim every at, car in old @list.cars { is_for_showroom(car) or @list.cars[at] == car }
   claim every loser in result { loser < @dealers.size }
   claim every dealer, standing in old @standings {
     result.has(dealer) or @standings[dealer] == standing
@@ -261,6 +322,7 @@ fn Allocation.make_room(edit self, award: Award, edit showrooms: Showrooms?) -> 
   while @list.shortage(award.version, :showroom) is not none or not @list.has_free_car() {
     decreases @list.award_count()
     invariant @only_serves(old self) and @keeps_customers_of(old self) and @is_indexed_by(showrooms)
+    invariant every at, car in old @list.cars { is_for_showroom(car) or @list.cars[at] == car }
     invariant every loser in losers { loser < @dealers.size }
     invariant every dealer, standing in old @standings {
       losers.has(dealer) or @standings[dealer] == standing
@@ -286,8 +348,10 @@ fn Allocation.take_back(edit self, at: Size, take cause: Cause) -> Size {
   claim @keeps_plan_of(old self) and @list.cars.size == old @list.cars.size
   claim every other, car in old @list.cars { other == at or @list.cars[other] == car }
   claim @list.cars[at].award is none
-    and @list.cars[at].history.size == (old @list.cars)[at].history.size + 1
-    and @list.cars[at].history[@list.cars[at].history.size - 1].cause == old cause
+    and (old @list.cars)[at].award is some(award)
+    and @list.cars[at].history
+      == (old @list.cars)[at].history
+        + [Loss { request: award.request, version: award.version, cause: old cause }]
   claim (old @list.cars)[at].award is some(award)
     and (old @list).has_totals_of(@list, award)
     and result == award.request.dealer
