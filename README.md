@@ -10,7 +10,8 @@ on its list that the factory's limits still allow.
     days of supply = (in stock + in transit + awarded so far) / selling rate
 
 A declined car is offered to the other dealers in the same way, and every other award stands. A late
-order, a cancellation or a new limit doesn't redraw the list either: see [Changes](#changes).
+order, an amendment, a cancellation or a new limit doesn't redraw the list either: see
+[Changes](#changes).
 
 A dealer is **short of history** if it was out of stock on at least one day of the period, and had
 something to sell on fewer than 7 days. It may then be ranked by the dealers' average, which is all
@@ -67,7 +68,8 @@ It exits with 1 for a mistake in a file, and 2 for a wrong argument or a file th
 A month of 3,000 dealers and 100,000 cars takes under a second. If options run out before production
 does, each decline or change may reread every dealer's choices, on every run. That takes about 3 ms
 with 10 choices per dealer, and up to 40 ms with 200. With 10, a thousand changes take 1 to 6
-seconds, or 8 to 14 if each one raises or cuts a limit by thousands of cars.
+seconds, or 8 to 14 if each one raises or cuts a limit by thousands of cars. An amendment takes
+about as long as a late order.
 
 ## Changes
 
@@ -81,6 +83,7 @@ headings `change,dealer,car,order,version,option,count`.
 | `verify` | order | Verifies an order, which keeps its place. | `verify(id)` |
 | `cancel` | order | Drops an order, and frees any car that it had. | `cancel(id)` |
 | `limit` | option, count | Raises or cuts an option's limit to count. | `set_limit(option, count)` |
+| `amend` | order, version | Switches an order to that version. It keeps its id, its place and any car, and stays verified or unverified. | `amend(id, version)` |
 
 After each change:
 
@@ -96,13 +99,20 @@ Where several cars would do, it's taken from the dealer that would rank last wit
 car furthest down its list, and then the highest-numbered. It keeps its number, and queues with the
 declined cars. That isn't a decline, so its dealer may get the car or the version again.
 
+An amended order's car keeps its number and its award's explanation, becomes the new version, and
+releases the options that it no longer has. If it lacks one, showroom cars are taken back as in step
+2, before any other order is served. Its history gains "order C-4 changed from Eco to Base". If the
+order has no car, no history records the amendment, and one to the version that the order already
+has changes nothing. An amendment isn't a decline.
+
 A car's explanation ends with its history, such as "taken from Brook as Base for order C-6". A free
 car whose last event wasn't a decline is listed under "Freed, and no dealer can take them".
 
 A change is refused if it names an unknown change, dealer, version, option or order, has a cell
 wrongly empty or filled, gives a count that no limit could be, uses an id that was ever used,
-verifies a verified order, or verifies or cancels a cancelled one. The command then says which
-change and why, prints no list, and exits with 1.
+verifies a verified order, or verifies, cancels or amends a cancelled one. So is an amendment whose
+car would need an option that other customers' cars alone use up, or whose limit is 0. The command
+then says which change and why, prints no list, and exits with 1.
 
 ## The library
 
@@ -141,13 +151,21 @@ These hold of every allocation that the library returns, and after any declines 
   them.
 - A dealer loses a showroom car only to its own decline, to a cut that puts one of the car's
   options over its limit, or to a verified order that lacked room: an option that the car had, or
-  else just a free car. Every other car keeps its number and its award.
+  else just a free car. Every other car keeps its number and its award, but for the version of an
+  amended order's car.
 - A customer loses a car only by cancelling, or to a cut in one of its options that customers' cars
   alone are over. A cut takes no more cars than it has to, nor more from customers.
 - An order, a verification, a cancellation or a limit is refused exactly when it names something
   unknown, reuses an id, verifies a verified order or names a cancelled one, and then it changes
   nothing. Otherwise it's recorded as given, and every other limit, and what every other order and
   choice asks for, stay as they were. None of these changes counts as a decline.
+- An amendment changes its order's version, and nothing else on any dealer's list. Any car that the
+  order had stays its own under the same number, in the new version, with the same figures behind
+  its award and one more entry in its history. No other customer's car changes, nor does any limit,
+  and it doesn't count as a decline.
+- An amendment is refused exactly when it names an unknown order or version or a cancelled order, or
+  the order has a car and other customers' cars leave none of one of the new version's options. Then
+  it changes nothing, and nor does one to the version that the order already has.
 - Each dealer is ranked by the rate that the table at the top gives it, and is marked as having the
   average exactly when the table says so. Neither rate counts a day with nothing to sell.
 - With the same period and sales, more days out of stock never lower the rate that a dealer is
@@ -181,14 +199,15 @@ The proofs start at a `Month` and the library's calls, and stop at the `Allocati
   which mistake or refusal is named.
 - The tie-breaks, and which free car is offered first.
 - Which car is taken back, where several would do.
+- That no history records the amendment of an order with no car.
 - Which option is named, when more than one of a version's options has run out.
 - Putting the proved figures and reasons, and each car's history, into words and tables, and that
   printing doesn't crash.
 
 The library is also compared with a slow model on 4,000 random months, in every award and every word
-of the report, before and after each decline, and on 6,000 more after each of 15 random changes. The
-built command is checked at the size above, with and without a thousand changes, and timed on one
-dealer's list of 40,000. Another project imports the library and runs the example.
+of the report, before and after each decline, and on 6,000 more after each of 20 random changes. The
+built command is checked at the size above, with and without a thousand changes or 200 amendments,
+and timed on one dealer's list of 40,000. Another project imports the library and runs the example.
 
 ## What's checked at run time
 
