@@ -141,57 +141,79 @@ does no input or output. [new_cars.stet](new_cars.stet) lists what it offers.
 `allocate` refuses a month exactly when it has one of the mistakes that [NOTES.md](NOTES.md) lists.
 Neither it nor a decline or other change can crash or run forever, given enough memory.
 
-These hold of every allocation that the library returns, and after any declines and changes:
+The rules below hold of every allocation that the library returns, and after any declines and
+changes. The proofs start at a `Month` and the library's calls, and stop at the `Allocation`'s data,
+so they don't cover reading files or printing.
+
+**Limits and orders**
 
 - The list has no more cars than are produced, and no more of an option than its current limit.
+- No dealer gets more cars than it asked for, a version that it didn't ask for, or a car for an order
+  that's unverified or cancelled.
 - A verified order waits only if other customers' cars use up the production, or one of its options.
-- An order is given a reason exactly when it has no car. The reason is real: it was cancelled, or it
-  isn't verified, or the factory has none of the production or option that's named, or other
-  customers' cars alone use it all. They're never blamed if the car couldn't have been built without
-  them.
-- A dealer loses a showroom car only to its own decline, to a cut that puts one of the car's
-  options over its limit, or to a verified order that lacked room: an option that the car had, or
-  else just a free car. Every other car keeps its number and its award, but for the version of an
-  amended order's car.
-- A customer loses a car only by cancelling, or to a cut in one of its options that customers' cars
-  alone are over. A cut takes no more cars than it has to, nor more from customers.
-- An order, a verification, a cancellation or a limit is refused exactly when it names something
-  unknown, reuses an id, verifies a verified order or names a cancelled one, and then it changes
-  nothing. Otherwise it's recorded as given, and every other limit, and what every other order and
-  choice asks for, stay as they were. None of these changes counts as a decline.
-- An amendment changes its order's version, and nothing else on any dealer's list. Any car that the
-  order had stays its own under the same number, in the new version, with the same figures behind
-  its award and one more entry in its history. No other customer's car changes, nor does any limit,
-  and it doesn't count as a decline.
-- An amendment is refused exactly when it names an unknown order or version or a cancelled order, or
-  the order has a car and other customers' cars leave none of one of the new version's options. Then
-  it changes nothing, and nor does one to the version that the order already has.
+- An order is given a reason exactly when it has no car, and the reason is true. Other customers are
+  never blamed for a car that the factory couldn't have built anyway.
+- A car is left over only if no showroom can take it, given the awards already made. Other awards
+  might have built more cars, or filled more orders.
+
+**Selling rates**
+
 - Each dealer is ranked by the rate that the table at the top gives it, and is marked as having the
   average exactly when the table says so. Neither rate counts a day with nothing to sell.
 - With the same period and sales, more days out of stock never lower the rate that a dealer is
   ranked by.
 - A dealer that's short of history is ranked no slower than the average, nor than its own rate, and
-  not at zero if anyone sold. One that had nothing to sell on any day is never ranked below the own
-  rate of the slowest dealer that had stock.
-- No showroom car passes over a dealer with fewer days of supply that could have taken one, and the
-  same holds among orders. Nor does an award pass over anything higher on the dealer's own list that
-  was still open and could be built.
-- An award records its dealer's cars and rate as they were just before it, and before any car was
-  taken back for it. Each shortage that it names was used up then, by customers' cars alone if it's
-  an order's, and ruled out something higher that the dealer still wanted. Every such higher order
-  or choice is accounted for by one of them.
-- The days of supply that are worked out for printing are cars over rate, to the nearest tenth.
-- No dealer gets more than it asked for, another version, or a car for an order that's unverified
-  or cancelled.
-- A dealer can decline any of its own showroom cars, and no other. That car never returns to its
-  showroom, and no other award changes. A refused decline changes nothing.
-- A decline closes that dealer's showroom choices of that version, and a closed choice gets no more
-  cars. Every other choice, and verified order that isn't cancelled, stays open until it's filled. A
-  free car is only kept from the showrooms that declined it.
-- A car, new, declined or freed, is left over only if no showroom can take it, given the awards
-  already made. Other awards might have built more cars, or filled more orders.
+  not at zero if anyone sold. One that had nothing to sell on any day is ranked no slower than the
+  slowest dealer that had stock.
 
-The proofs start at a `Month` and the library's calls, and stop at the `Allocation`'s data.
+**Whose turn it is, and why**
+
+These are about the moment of each award. An amendment isn't a new award: its car takes its new
+options without waiting for a turn, and keeps the explanation that it had.
+
+- No showroom car passes over a dealer with fewer days of supply that could have taken one, and the
+  same holds among orders.
+- No award passes over a higher choice, or an earlier order, that its dealer still wanted and that
+  could be built.
+- An award records its dealer's cars and rate as they were just before it, and before any car was
+  taken back for it.
+- For each higher choice or earlier order that the dealer still wanted, the award names a used-up
+  option that ruled it out, and it names no other option. For an order, "used up" means by customers'
+  cars alone.
+- The days of supply that are worked out for printing are cars over rate, to the nearest tenth.
+
+**Losing a car**
+
+- A dealer loses a showroom car only to its own decline, to a cut that puts one of the car's options
+  over its limit, or to a verified order that needed one of its options or, having all its options,
+  needed a free car.
+- A customer loses a car only by cancelling, or to a cut in one of its options that taking back every
+  showroom car couldn't meet.
+- A cut takes back as few cars as will meet the new limit, and as few customers' cars.
+- Every other car keeps its number, its dealer and, unless its own order is amended, its version.
+
+**Declines**
+
+- A dealer can decline any of its own showroom cars, and no other. That car never returns to its
+  showroom, and no other award changes.
+- After a decline, that dealer's showroom gets no more of that version. All its other choices and its
+  orders stay open, and so do other dealers'. A free car is only kept from the showrooms that
+  declined it.
+- No other change counts as a decline.
+
+**Other changes**
+
+- A refused decline or change alters nothing.
+- A late order, a verification, a cancellation or a new limit is refused exactly when it names
+  something unknown, reuses an id, verifies a verified order or names a cancelled one. Otherwise it's
+  recorded as given, and it alters no other limit, nor what any other order or choice asks for.
+- An amendment is refused exactly when it names an unknown order or version or a cancelled order, or
+  the order has a car and the new version needs an option that isn't left for it. That means that
+  the limit is 0, or that other customers' cars use it up.
+- An amendment changes its order's version, and nothing else on any dealer's list. If the order had a
+  car, it keeps it under the same number, in the new version, and the car's history records that. No
+  other customer's car changes, nor does any limit.
+- Amending an order to the version that it already has changes nothing.
 
 ## What's only tested
 
@@ -213,7 +235,7 @@ and timed on one dealer's list of 40,000. Another project imports the library an
 
 - The numbers in a month's file are checked against their ranges as it's read.
 - `why_waiting`, `list.left_of` and `list.used_of` panic if they're asked about an order or an
-  option that the month doesn't have. `explain` may panic, or name the wrong dealer, if its car is
-  from another allocation.
+  option that the month doesn't have, and so does `list.shortage` for an unknown version. `explain`
+  may panic, or name the wrong dealer, if its car is from another allocation.
 
 [NOTES.md](NOTES.md) has the decisions that the spec left open.
