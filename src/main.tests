@@ -178,3 +178,31 @@ test "a file of changes that's missing, repeated or misshapen prints no list" wi
       == refused("declines.csv: change: there's no column with this name, on line 1")
   })
 }
+
+test "a heading that isn't the file's own is named, and no list is printed" with scenarios {
+  with_demo(() => {
+    own = "change, dealer, car, order, version, option, count"
+    write_file("bad.csv", "{headings.trim()},note\nlimit,,,,,hybrid,1,000\n")
+    expect run_command("march.json --changes bad.csv")
+      == refused("bad.csv: the heading \"note\" isn't one of {own}")
+    write_file("bad.csv", "{headings.trim()},\nlimit,,,,,hybrid,1,000\n")
+    expect run_command("march.json --changes bad.csv") == refused("bad.csv: a heading is empty")
+
+    for declines in ["car,dealer,note\n5,Ashby,\"\n7,Ashby,\"\n", "car,dealer,note\n"] {
+      write_file("bad.csv", declines)
+      expect run_command("march.json --declines bad.csv")
+        == refused(`bad.csv: the heading "note" isn't one of car, dealer`)
+    }
+  })
+}
+
+test "a file's own headings may come in any order, and every decline is made" with scenarios {
+  with_demo(() => {
+    write_file("declines.csv", "dealer,car\nAshby,4\n")
+    expect run_command("march.json --declines declines.csv")
+      == CommandResult { stdout: march_report }
+    write_file("declines.csv", "car,dealer\n5,Ashby\n7,Ashby\n")
+    rows = csv.rows(run_command("march.json --declines declines.csv --csv").stdout, ',')
+    expect rows[5][..3] == ["5", "Brook", "Base"] and rows[7][..3] == ["7", "Brook", "Base"]
+  })
+}
