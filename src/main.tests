@@ -1,4 +1,5 @@
 // These tests run the real main on a simulated machine.
+import random
 import server/scenarios { CommandResult, run_command, write_file }
 
 const march: [u8] = embed "../demo/march.json"
@@ -204,5 +205,50 @@ test "a file's own headings may come in any order, and every decline is made" wi
     write_file("declines.csv", "car,dealer\n5,Ashby\n7,Ashby\n")
     rows = csv.rows(run_command("march.json --declines declines.csv --csv").stdout, ',')
     expect rows[5][..3] == ["5", "Brook", "Base"] and rows[7][..3] == ["7", "Brook", "Base"]
+  })
+}
+
+// A demo file's columns in any order, and perhaps others among them, each with its heading first.
+fn random_columns(edit rng: random.Rng, demo: [u8]) -> List<List<Text>> {
+  rows = csv.rows(demo.utf8_lossy(), ',')
+  var columns = List.filled_by(rows[0].size, at => rows.map(row => row[at]))
+  others: List<Text> = ["", " ", "note", "Car", "dealer ", "car", "version", "count"]
+  for _ in 0..rng.below(3) {
+    columns.push([others[rng.below(others.size)]] + List.filled(rows.size - 1, Text("")))
+  }
+
+  rng.shuffle(edit columns)
+  columns
+}
+
+fn run_columns(flag: Str, columns: [List<Text>]) -> CommandResult {
+  var writer = csv.Writer.for_programs(',')
+  for row in 0..columns[0].size { writer.write_row(columns.map(column => column[row])) }
+  write_file("file.csv", writer.take_text())
+  run_command("march.json {flag} file.csv")
+}
+
+test "a file is refused, or else every one of its cells matters" with scenarios {
+  with_demo(() => {
+    (flag, demo) = each(("--declines", march_declines), ("--changes", march_changes))
+    write_file("demo.csv", demo)
+    right = run_command("march.json {flag} demo.csv")
+    var rng = random.new(1), accepted = 0
+    for _ in 0..30 {
+      columns = random_columns(edit rng, demo)
+      outcome = run_columns(flag, columns)
+      if outcome.exit_code == 1 and outcome.stdout == "" { continue }
+      expect outcome == right
+      accepted += 1
+      for at, column in columns {
+        for row in 0..column.size {
+          var slipped = copy columns
+          slipped[at][row].add("?")
+          expect run_columns(flag, slipped) != right
+        }
+      }
+    }
+
+    expect accepted >= 5
   })
 }
