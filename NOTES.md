@@ -28,6 +28,7 @@ a limit. For now:
 10. My customer who switches version keeps their place on my list, and any car that they had, under
     the same number.
 11. No other customer's car changes because of an amendment.
+12. No cell of my declines or changes is silently ignored.
 
 ## Other rules
 - A car for a customer's order adds to the dealer's supply, like any award, and can't be declined.
@@ -70,5 +71,7 @@ a limit. For now:
 - Names and ids are compared exactly, so "Brook" and "brook " are two dealers. They're written as
   they are, so a spreadsheet may take one that starts with `=` in `--csv` for a formula.
 - Counts of cars, and the total of all sales, are at most 4,294,967,295. A period is 1 to 65,535 days.
+- Headings are compared exactly, and only the first that isn't the file's own is named. Blank lines
+  are skipped, and so is a row of declines whose two cells are both empty.
 - If any decline or change is refused, the command prints no list.
 - A second `--declines` or `--changes` is refused as a wrong argument.

@@ -63,6 +63,9 @@ always give the same list. So once a list is out, leave the month's file as it i
 or change to the end of its CSV, and run the command again. Every `--declines` row is applied before
 the first change, so once you have a file of changes, add later declines to that one.
 
+A CSV file's headings may come in any order. It's refused if it has any heading but its own, even an
+empty one, so that a slip can't spill into a column that nothing reads.
+
 It exits with 1 for a mistake in a file, and 2 for a wrong argument or a file that can't be read.
 
 A month of 3,000 dealers and 100,000 cars takes under a second. If options run out before production

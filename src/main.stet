@@ -31,10 +31,34 @@ fn allocate_month(file: cli.File) -> Allocation {
   allocation.allocate(Month.from_json(source)) catch e { fail BadInput { message: "{file}: {e}" } }
 }
 
-fn apply_declines(edit outcome: Allocation, file: cli.File) {
+// A heading that isn't one of its file's own.
+data StrayHeading { heading: Text, own: List<Text> }
+
+StrayHeading is Shown {
+  fn text(self) -> Text {
+    if @heading.is_empty() { return "a heading is empty" }
+    "the heading \"{@heading}\" isn't one of {@own.join(", ")}"
+  }
+}
+
+// By itself, csv.decode would skip a column that T lacks, and any slip that spilled into it.
+fn decode_rows<T: csv.Csv + Owned>(source: Str) -> List<T> {
+  own = csv.column_names<T>()
+  var reader = csv.reader(source, ',')
+  if reader.next() and reader.row.first_where(one => not own.has(one)) is some(heading) {
+    fail StrayHeading { heading, own }
+  }
+
+  csv.decode<T>(source, ',')
+}
+
+fn read_rows<T: csv.Csv + Owned>(file: cli.File) -> List<T> {
   source = io.read_text(file.path())
-  declines = csv.decode<Decline>(source, ',') catch e { fail BadInput { message: "{file}: {e}" } }
-  for decline in declines {
+  decode_rows<T>(source) catch e { fail BadInput { message: "{file}: {e}" } }
+}
+
+fn apply_declines(edit outcome: Allocation, file: cli.File) {
+  for decline in read_rows<Decline>(file) {
     outcome.decline(decline.car, decline.dealer) catch refusal {
       fail BadInput {
         message: "{file}: {decline.dealer} can't decline car {decline.car}: {refusal.message}",
@@ -44,9 +68,7 @@ fn apply_declines(edit outcome: Allocation, file: cli.File) {
 }
 
 fn apply_changes(edit outcome: Allocation, file: cli.File) {
-  source = io.read_text(file.path())
-  rows = csv.decode<ChangeRow>(source, ',') catch e { fail BadInput { message: "{file}: {e}" } }
-  for at, row in rows {
+  for at, row in read_rows<ChangeRow>(file) {
     row.apply_to(edit outcome) catch bad {
       fail BadInput {
         message: "{file}: change {at + 1} ({row.to_line()}) is refused: {bad.reason}",
