@@ -79,12 +79,18 @@ pub fn Cut.take_next(edit self) -> Size? {
   @turns.pop(goes_first)?.car
 }
 
-// A showroom's car, by its positions in the build list, its dealer's choices and the versions.
+// A showroom's car, by its positions in the build list, its dealer's choices and the held versions.
 data Held { car: Size, choice: Size, version: Size }
 
-// The showrooms' cars. One change may serve thousands of orders, and they all search this.
-pub type Showrooms { by_dealer: List<List<Held>>, count_by_version: List<Size> }
-  claim are_counted(@by_dealer, @count_by_version)
+// The showrooms' cars. One change may serve thousands of orders, and they all search this, so it
+// knows only the versions that showrooms hold, and compares each with an option only once.
+pub type Showrooms {
+  by_dealer: List<List<Held>>,
+  versions: List<Size>,  // the held versions, by their positions in the factory's
+  count_by_version: List<Size>,
+  versions_with: Map<Text, List<Bool>> = Map(),  // for each option that an order has lacked
+}
+  claim @versions.size == @count_by_version.size and are_counted(@by_dealer, @count_by_version)
   claim every cars in @by_dealer { are_distinct(cars) }
 
 pub fn Showrooms.new(list: BuildList, dealer_count: Size) -> Showrooms {
@@ -95,25 +101,40 @@ pub fn Showrooms.new(list: BuildList, dealer_count: Size) -> Showrooms {
   claim result.matches(list, dealer_count)
 
   var by_dealer = List.filled(dealer_count, List<Held>())
-  var count_by_version = List.filled(list.factory.versions.size, Size(0))
+  var versions = List<Size>(), count_by_version = List<Size>()
+  var places: List<Size?> = List.filled(list.factory.versions.size, none)  // of each in `versions`
   for at, car in list.cars {
-    invariant by_dealer.size == dealer_count and count_by_version.size == list.factory.versions.size
+    invariant by_dealer.size == dealer_count and count_by_version.size == versions.size
+    invariant places.size == list.factory.versions.size
+    invariant every listed in versions { listed < places.size }
+    invariant every listed, place in places {
+      if place is some(version) { versions.get(version) == listed }
+    }
+
     invariant are_counted(by_dealer, count_by_version)
+    invariant every count in count_by_version { count <= at }
     invariant every cars in by_dealer { are_distinct(cars) }
     invariant every dealer, cars in by_dealer {
-      every held in cars { held.car < at and is_true(held, dealer, list) }
+      every held in cars { held.car < at and is_true(held, dealer, list, versions) }
     }
 
     invariant every other in 0..at { is_held_if_showrooms(by_dealer, list, other) }
 
     award = car.award else continue
     if award.request.purpose is :customer { continue }
-    version = list.factory.versions.position(award.version) else panic("an award has a version")
+    listed = list.factory.versions.position(award.version) else panic("an award has a version")
+    version = places[listed] else versions.size
+    if version == versions.size {
+      places[listed] = version
+      versions.push(listed)
+      count_by_version.push(0)
+    }
+
     by_dealer[award.request.dealer].push(Held { car: at, choice: award.request.position, version })
     count_by_version[version] += 1
   }
 
-  Showrooms { by_dealer, count_by_version }
+  Showrooms { by_dealer, versions, count_by_version }
 }
 
 // Removes the car to take back for an order of the buyer's, and returns its position in the list.
@@ -146,13 +167,7 @@ pub fn Showrooms.take_for_order(
 
   would_do = @best_versions(list.factory, lacking)
   prove every at, car in list.cars {
-    if is_for_showroom(car) {
-      car.award is some(award)
-        and list.factory.versions.position(award.version) is some(version)
-        and @count_by_version[version] > 0
-        and score_of(list.factory, version, lacking)
-          == lacking.count(option => has_option(list.factory, car, option))
-    }
+    if is_for_showroom(car) { @counts_car(list, car, lacking) }
   } by {
     car_is_counted(self, list, standings.size, at, lacking)
   }
@@ -166,27 +181,44 @@ pub fn Showrooms.take_for_order(
   dealer = try @giver(standings, buyer, would_do)
   place =
     try @by_dealer[dealer].find_max_by(held => (would_do[held.version], held.choice, held.car))
-  prove is_true(@by_dealer[dealer][place], dealer, list)
+  prove is_true(@by_dealer[dealer][place], dealer, list, @versions)
   held = @by_dealer[dealer].swap_remove(place)
   @count_by_version[held.version] -= 1
   held.car
 }
 
-// For each version, whether it has as many of these options as any showroom car does.
-fn Showrooms.best_versions(self, factory: Factory, lacking: [Text]) -> List<Bool> {
-  proved require @count_by_version.size == factory.versions.size
+// For each held version, whether it has as many of these options as any showroom car does.
+fn Showrooms.best_versions(edit self, factory: Factory, lacking: [Text]) -> List<Bool> {
+  proved require @knows_versions_of(factory)
+  claim @knows_versions_of(factory)
+  claim identical(self, Showrooms { ..old self, versions_with: @versions_with })
   claim result.size == @count_by_version.size
   claim (any count in @count_by_version { count > 0 })
     == any version, count in @count_by_version { count > 0 and result[version] }
   claim every best, is_best in result {
     every version, count in @count_by_version {
       if is_best and count > 0 {
-        score_of(factory, version, lacking) <= score_of(factory, best, lacking)
+        score_of(factory, @versions[version], lacking)
+          <= score_of(factory, @versions[best], lacking)
       }
     }
   }
 
-  scores = factory.versions.map((_, options) => lacking.count(option => options.has(option)))
+  var scores = List.filled(@versions.size, Size(0))
+  for done, option in lacking {
+    invariant @knows_versions_of(factory) and scores.size == @versions.size
+    invariant every version, score in scores {
+      score == score_of(factory, @versions[version], lacking[..done])
+    }
+
+    if not @versions_with.has(option) {
+      @versions_with[option] = @versions.map(at => factory.versions.value_at(at).has(option))
+    }
+
+    has_it = @versions_with[option]
+    for version, edit score in scores { score += Int(has_it[version]) }
+  }
+
   var most = 0
   for version, count in @count_by_version {
     invariant every done in 0..version { @count_by_version[done] == 0 or scores[done] <= most }

@@ -43,12 +43,13 @@ spec fn are_distinct(cars: [Held]) -> Bool {
 }
 
 // Whether the list has this car, in this version, in this dealer's showroom.
-spec fn is_true(held: Held, dealer: Int, list: BuildList) -> Bool {
+spec fn is_true(held: Held, dealer: Int, list: BuildList, versions: [Size]) -> Bool {
   held.car < list.cars.size
     and list.cars[held.car].award is some(award)
     and award.request.purpose is :showroom
     and award.request.dealer == dealer
-    and list.factory.versions.position(award.version) == held.version
+    and held.version < versions.size
+    and list.factory.versions.position(award.version) == versions[held.version]
 }
 
 spec fn is_held_if_showrooms(by_dealer: [List<Held>], list: BuildList, at: Int) -> Bool {
@@ -60,6 +61,16 @@ spec fn is_held_if_showrooms(by_dealer: [List<Held>], list: BuildList, at: Int) 
   }
 }
 
+// Whether its versions are this factory's, and what it remembers of their options is true.
+spec fn Showrooms.knows_versions_of(self, factory: Factory) -> Bool {
+  (every at in @versions { at < factory.versions.size })
+    and every option, has_it in @versions_with {
+      has_it.size == @versions.size and every version, at in @versions {
+        has_it[version] == factory.versions.value_at(at).has(option)
+      }
+    }
+}
+
 // Whether it has exactly the list's showroom cars, apart from one that's about to be taken back.
 pub spec fn Showrooms.matches_without(
   self,
@@ -68,9 +79,9 @@ pub spec fn Showrooms.matches_without(
   taken: Int,
 ) -> Bool {
   @by_dealer.size == dealer_count
-    and @count_by_version.size == list.factory.versions.size
+    and @knows_versions_of(list.factory)
     and (every dealer, cars in @by_dealer {
-      every held in cars { held.car != taken and is_true(held, dealer, list) }
+      every held in cars { held.car != taken and is_true(held, dealer, list, @versions) }
     })
     and every at in 0..list.cars.size { at == taken or is_held_if_showrooms(@by_dealer, list, at) }
 }
@@ -85,7 +96,15 @@ spec fn score_of(factory: Factory, version: Int, options: [Text]) -> Int {
   options.count(option => entry.value.has(option))
 }
 
-// A showroom's car is counted under its version, and scores what that version does.
+// Whether a car is counted under a held version, and scores what that version does.
+spec fn Showrooms.counts_car(self, list: BuildList, car: Car, lacking: [Text]) -> Bool {
+  any version, count in @count_by_version {
+    count > 0
+      and score_of(list.factory, @versions[version], lacking)
+        == lacking.count(option => has_option(list.factory, car, option))
+  }
+}
+
 proof fn car_is_counted(
   showrooms: Showrooms,
   list: BuildList,
@@ -96,9 +115,11 @@ proof fn car_is_counted(
   require showrooms.matches(list, dealer_count),
     0 <= at < list.cars.size,
     is_for_showroom(list.cars[at])
-  claim list.cars[at].award is some(award)
-    and list.factory.versions.position(award.version) is some(version)
-    and showrooms.count_by_version[version] > 0
-    and score_of(list.factory, version, lacking)
-      == lacking.count(option => has_option(list.factory, list.cars[at], option))
+  claim showrooms.counts_car(list, list.cars[at], lacking)
+
+  award = list.cars[at].award else return
+  held = showrooms.by_dealer[award.request.dealer].first_where(one => one.car == at) else return
+  prove showrooms.count_by_version[held.version] > 0
+  prove score_of(list.factory, showrooms.versions[held.version], lacking)
+    == lacking.count(option => has_option(list.factory, list.cars[at], option))
 }
