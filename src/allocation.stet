@@ -16,6 +16,7 @@ pub type Allocation {
   pub readonly list: BuildList,
   pub readonly used_up_by_orders: List<Text> = [],  // the options that no showroom could have
   withdrawn: Set<Request> = Set(),  // cancelled orders, and choices of a declined version
+  wanted: Set<Text>,  // each version that an order or a choice has ever named
 }
   // Nobody gets more cars than it asked for, or a version that it didn't ask for.
   claim every request: Request {
@@ -25,6 +26,8 @@ pub type Allocation {
     if car.award is some(award) { asked_version(@dealers, award.request) == award.version }
   }
   claim every dealer in @dealers { @list.factory.offers_all_of(dealer) }
+  claim every dealer in @dealers { dealer.asks_only_for(@wanted) }
+  claim every version in @wanted { @list.factory.versions.has(version) }
   // A choice is closed exactly when its own dealer has declined that version.
   claim every request: Request {
     request.purpose is :customer
@@ -109,6 +112,7 @@ pub fn allocate(plan: Month) -> Allocation {
     dealers: plan.dealers,
     standings: plan.standings(),
     list: BuildList(plan.factory),
+    wanted: plan.wanted_versions(),
   }
 
   allocation.settle()
@@ -248,8 +252,8 @@ fn Allocation.share(edit self, purpose: Purpose) {
   claim @only_serves(old self)
   claim if purpose is :showroom { @only_adds_to(old self) and @keeps_orders_of(old self) }
 
-  // Once options rule out every version, there's no need to read each dealer's list to find that.
-  if not @list.can_build_any(purpose) { return }
+  // Once options rule out every wanted version, there's no need to read each dealer's list.
+  if not @can_build_any_wanted(purpose) { return }
   var queue = Line(@standings)
   var bookmarks = Map<Size, Bookmark>()  // by dealer, so that no award rereads a long list
   var showrooms: Showrooms? = none
@@ -300,10 +304,17 @@ fn Allocation.share(edit self, purpose: Purpose) {
         shortages: award.shortages,
       }
     } else {
-      if not @list.can_build_any(purpose) { return }
+      if not @can_build_any_wanted(purpose) { return }
       bookmarks.clear()
     }
   }
+}
+
+// Whether the limits allow any version that a dealer has named.
+fn Allocation.can_build_any_wanted(self, purpose: Purpose) -> Bool {
+  claim result or every request: Request { request.purpose != purpose or not @can_fill(request) }
+
+  @wanted.any(version => @list.shortage(version, purpose) is none)
 }
 
 // Every award is made here, so these conditions hold for each one. It returns the dealers that lost

@@ -279,6 +279,7 @@ pub fn BuildList.can_switch(self, from: Str, to: Str) -> Bool {
   @factory.versions[to].all(option => kept.has(option) or not @is_used_up(option, :customer))
 }
 
+// Whether the limits allow any version, wanted or not. It may read every one of them.
 pub fn BuildList.can_build_any(self, purpose: Purpose) -> Bool {
   claim result or every version, _ in @factory.versions { not @can_build(version, purpose) }
 

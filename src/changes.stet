@@ -33,6 +33,7 @@ pub fn Allocation.add_order(edit self, dealer_name: Str, id: Str, version: Str) 
   if @find_order(id) is not none { fail Refusal.id_was_used }
   if not @list.factory.versions.has(version) { fail Refusal.no_such_version }
 
+  @wanted.add(version)
   @dealers[dealer].orders.push(Order { id, version, verified: true })
   @settle()
 }
@@ -157,6 +158,7 @@ pub fn Allocation.amend(edit self, id: Str, version: Str) fails Refusal {
     if not @list.can_switch(@version_of(order), version) { fail Refusal.option_used_up }
     @switch_car(at, version)
   } else {
+    @wanted.add(version)
     @dealers[order.dealer].orders[order.position].version = version
   }
 
@@ -181,6 +183,7 @@ fn Allocation.switch_car(edit self, at: Size, version: Str) {
   before = @list.cars[at].award else panic("only an awarded car is switched")
   award = Award { ..before, version }
   dealer = @take_back(at, :amended(version))
+  @wanted.add(version)
   @dealers[dealer].orders[award.request.position].version = version
 
   var showrooms: Showrooms? = none

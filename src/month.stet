@@ -123,10 +123,29 @@ fn Month.validate_dealer(self, dealer: Dealer) {
     fail Mistake.sold_without_stock(dealer.name)
   }
 
-  wanted = dealer.orders.map(order => order.version) + dealer.choices.map(choice => choice.version)
-  for version in wanted {
+  for version in dealer.wanted_versions() {
     if not @factory.versions.has(version) { fail Mistake.unknown_version(dealer.name, version) }
   }
+}
+
+fn Dealer.wanted_versions(self) -> List<Text> {
+  @orders.map(order => order.version) + @choices.map(choice => choice.version)
+}
+
+// The versions that any order or choice names.
+pub fn Month.wanted_versions(self) -> Set<Text> {
+  proved require @is_valid()
+  claim every dealer in @dealers { dealer.asks_only_for(result) }
+  claim every version in result { @factory.versions.has(version) }
+
+  var wanted = Set<Text>()
+  for at, dealer in @dealers {
+    invariant every done in @dealers[..at] { done.asks_only_for(wanted) }
+
+    wanted.extend(dealer.wanted_versions())
+  }
+
+  wanted
 }
 
 fn Month.total_sold(self) -> i128 {

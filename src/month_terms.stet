@@ -31,6 +31,11 @@ pub spec fn Factory.offers_all_of(self, dealer: Dealer) -> Bool {
     and every choice in dealer.choices { @versions.has(choice.version) }
 }
 
+pub spec fn Dealer.asks_only_for(self, versions: Set<Text>) -> Bool {
+  (every order in @orders { versions.has(order.version) })
+    and every choice in @choices { versions.has(choice.version) }
+}
+
 spec fn Month.is_valid_dealer(self, dealer: Dealer) -> Bool {
   @factory.offers_all_of(dealer)
     and dealer.days_out_of_stock <= @period_days
