@@ -252,3 +252,33 @@ test "a file is refused, or else every one of its cells matters" with scenarios 
     expect accepted >= 5
   })
 }
+
+test "a decline that names an earlier list's version is refused" with scenarios {
+  with_demo(() => {
+    row = "decline,Ashby,4,,{each("Sport", "Van")},,"
+    expect run_changes("amend,,,C-4,Sport,,\n{row}")
+      == refused("changes.csv: change 2 ({row}) is refused: the car's version is now Eco")
+  })
+}
+
+test "a decline that names the car's version, or none, is made" with scenarios {
+  with_demo(() => {
+    list = run_changes("amend,,,C-4,Sport,,\ndecline,Ashby,4,,{each("Eco", "")},,", "--csv").stdout
+    why = "lowest supply, 10.0 days (5 cars, 15 sold in 30 days); no red left for a higher choice; "
+      + "taken from Ashby as Sport for order C-4; declined by Ashby as Eco"
+    expect csv.rows(list, ',').get(4) == ["4", "Brook", "Base", "choice 2", why]
+    expect run_changes("decline,Ashby,4,,Sport,,") == CommandResult { stdout: march_report }
+  })
+}
+
+test "a decline that's refused anyway keeps its reason, whatever version it names" with scenarios {
+  with_demo(() => {
+    (row, reason) = each(
+      ("decline,Brook,4,,Eco,,", "it isn't awarded to that dealer"),
+      ("decline,Cole,2,,Eco,,", "it fills a customer's order"),
+      ("decline,Cole,2,,Base,,", "it fills a customer's order"),
+      ("decline,Ashby,11,,Eco,,", "it isn't on the build list"),
+    )
+    expect run_changes(row) == refused("changes.csv: change 1 ({row}) is refused: {reason}")
+  })
+}
