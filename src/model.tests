@@ -3,6 +3,7 @@
 // word of the report.
 import random
 import ./allocation { Allocation, allocate }
+import ./change_row { ChangeRow }
 import ./month { Month }
 import ./report
 import ./samples { dealer_named, factory, month_of, ordered, wants }
@@ -450,19 +451,23 @@ fn make_random_change(edit rng: random.Rng, edit model: Model, edit real: Alloca
   }
 }
 
+// With a third option, there's a choice of how many lacking options a car has.
+fn month_to_change(edit rng: random.Rng) -> Month {
+  var plan = random_month(edit rng, 10)
+  plan.factory.limits["sunroof"] = u32(rng.below(6))
+  for version in ["Eco", "Sport", "Top"] {
+    if rng.below(2) == 0 { plan.factory.versions[version].push("sunroof") }
+  }
+
+  plan
+}
+
 test "the library agrees with the model after each change" {
   set_time_limit(120s)
 
   var rng = random.new(each(2, 3)), events = List<Event>()
   for _ in 0..3_000 {
-    var model = Model { plan: random_month(edit rng, 10) }
-
-    // With a third option, there's a choice of how many lacking options a car has.
-    model.plan.factory.limits["sunroof"] = u32(rng.below(6))
-    for version in ["Eco", "Sport", "Top"] {
-      if rng.below(2) == 0 { model.plan.factory.versions[version].push("sunroof") }
-    }
-
+    var model = Model { plan: month_to_change(edit rng) }
     var real = allocate(model.plan)
     model.award_all()
     for _ in 0..20 {
@@ -478,4 +483,67 @@ test "the library agrees with the model after each change" {
   for words in ["declined", "for order", "cancelled", "was cut", "changed from"] {
     expect events.count(event => event.words.contains(words)) > 300
   }
+}
+
+const no_cells = ChangeRow {
+  change: "",
+  dealer: "",
+  car: "",
+  order: "",
+  version: "",
+  option: "",
+  count: "",
+}
+
+// Why a row is refused, or none if its change was made.
+fn refusal_of(row: ChangeRow, edit real: Allocation) -> Text? {
+  row.apply_to(edit real) catch bad { return bad.reason }
+  none
+}
+
+test "a decline from an earlier list gives up the car that it means, or nothing" {
+  set_time_limit(120s)
+
+  var rng = random.new(4), stale = 0
+  for _ in 0..2_000 {
+    var model = Model { plan: month_to_change(edit rng) }
+    var real = allocate(model.plan)
+    model.award_all()
+    earlier = model.awards()
+    for _ in 0..10 {
+      make_random_change(edit rng, edit model, edit real)
+      model.award_all()
+    }
+
+    for (car, meant) in earlier {
+      row = ChangeRow {
+        ..no_cells,
+        change: "decline",
+        dealer: "{meant.dealer}",
+        car: "{car + 1}",
+        version: meant.version,
+      }
+
+      refusal = refusal_of(row, edit real)
+      match model.cars[car] {
+        some(now) if now.dealer == meant.dealer and not now.is_order => {
+          if now.version == meant.version {
+            expect refusal is none
+            model.decline(car, now)
+            model.award_all()
+          } else {
+            expect refusal == "the car's version is now {now.version}"
+            stale += 1
+          }
+        }
+        else => expect refusal is not none
+      }
+
+      expect cars_of(real) == model.cars
+    }
+
+    expect report_lines_of(real) == model.report_lines()
+  }
+
+  expect stale > 50
 }
