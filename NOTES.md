@@ -29,6 +29,7 @@ a limit. For now:
     the same number.
 11. No other customer's car changes because of an amendment.
 12. No cell of my declines or changes is silently ignored.
+13. A decline that names a version never gives up a car of another version.
 
 ## Other rules
 - A car for a customer's order adds to the dealer's supply, like any award, and can't be declined.
@@ -51,6 +52,8 @@ a limit. For now:
 - A declined car releases its options, and the next dealer gets its own best choice that fits. If
   nobody else can take the car, it isn't built, even if its first dealer's showroom would take
   another version. That dealer's order may get it.
+- A decline that names a version that the factory doesn't have is refused like any other mismatch.
+  So is one that passes the library `""`: only leaving the version out means any version.
 - A car that's declined, taken back or freed keeps its number. Such cars are offered before unused
   production, longest waiting first, so an order may not get the very car that was taken for it.
 - For an order, a used-up option is one that customers' cars alone use up. That goes for the

@@ -81,7 +81,7 @@ headings `change,dealer,car,order,version,option,count`.
 
 | Change | Cells filled | Meaning | In the library |
 |-|-|-|-|
-| `decline` | dealer, car | The same as a row of `--declines`. | `decline(car, dealer)` |
+| `decline` | dealer, car, and version if you wish | The same as a row of `--declines`, but refused if it names a version that the car isn't. | `decline(car, dealer)` or `decline(car, dealer, version)` |
 | `order` | dealer, order, version | A new verified order, last on its dealer's list. | `add_order(dealer, id, version)` |
 | `verify` | order | Verifies an order, which keeps its place. | `verify(id)` |
 | `cancel` | order | Drops an order, and frees any car that it had. | `cancel(id)` |
@@ -111,6 +111,10 @@ has changes nothing. An amendment isn't a decline.
 A car's explanation ends with its history, such as "taken from Brook as Base for order C-6". A free
 car whose last event wasn't a decline is listed under "Freed, and no dealer can take them".
 
+A change can turn a dealer's car into another version under the same number. So if a decline comes
+from an earlier list, fill in its version. If the car is now anything else, the decline is refused,
+and the message names the car's present version.
+
 A change is refused if it names an unknown change, dealer, version, option or order, has a cell
 wrongly empty or filled, gives a count that no limit could be, uses an id that was ever used,
 verifies a verified order, or verifies, cancels or amends a cancelled one. So is an amendment whose
@@ -136,8 +140,9 @@ with the figures behind it, and its `history`. `explain` puts those into words. 
 `standing`, and in each of `outcome.standings`, `rate` is the rate that was used, and
 `is_rate_average` says whether it's the average. `outcome.why_waiting` says why an order has no car.
 A cancelled order stays in `outcome.dealers`, and its reason is `:cancelled`. Each change is a
-method of `outcome`. `allocate` fails with a `Mistake`, and a change with a `Refusal`. The library
-does no input or output. [new_cars.stet](new_cars.stet) lists what it offers.
+method of `outcome`. `allocate` fails with a `Mistake`, and a change with a `Refusal`, which
+`"{refusal}"` puts into words. `:other_version` holds the car's present version. The library does no
+input or output. [new_cars.stet](new_cars.stet) lists what it offers.
 
 ## What's proved
 
@@ -199,6 +204,8 @@ options without waiting for a turn, and keeps the explanation that it had.
 
 - A dealer can decline any of its own showroom cars, and no other. That car never returns to its
   showroom, and no other award changes.
+- A decline that names a version never gives up a car of another version. If it's refused for that,
+  the version that the refusal holds is the car's.
 - After a decline, that dealer's showroom gets no more of that version. All its other choices and its
   orders stay open, and so do other dealers'. A free car is only kept from the showrooms that
   declined it.

@@ -54,19 +54,29 @@ pub type Allocation {
       and (@knows_what_orders_used() or not (old self).knows_what_orders_used())
   }
 
-// Why a decline or another change can't be made.
-pub table Refusal  | message: Str {
-  no_such_car      | "it isn't on the build list"
-  not_theirs       | "it isn't awarded to that dealer"
-  customers_car    | "it fills a customer's order"
-  no_such_dealer   | "no dealer has that name"
-  no_such_version  | "the factory has no such version"
-  id_was_used      | "that order id has already been used"
-  no_such_option   | "the factory has no such option"
-  no_such_order    | "no order has that id"
-  already_verified | "the order is already verified"
-  order_cancelled  | "the order was cancelled"
-  option_used_up   | "its car would go over an option's limit, even with no showroom cars"
+// Why a decline or another change can't be made. In a string, it also names what it holds.
+pub table Refusal              | message: Str {
+  no_such_car                  | "it isn't on the build list"
+  not_theirs                   | "it isn't awarded to that dealer"
+  customers_car                | "it fills a customer's order"
+  other_version(present: Text) | "the car is now another version"
+  no_such_dealer               | "no dealer has that name"
+  no_such_version              | "the factory has no such version"
+  id_was_used                  | "that order id has already been used"
+  no_such_option               | "the factory has no such option"
+  no_such_order                | "no order has that id"
+  already_verified             | "the order is already verified"
+  order_cancelled              | "the order was cancelled"
+  option_used_up               | "its car would go over an option's limit, even with no showroom cars"
+}
+
+Refusal is Shown {
+  fn text(self) -> Text {
+    match self {
+      :other_version(present) => "the car's version is now {present}"
+      else => @message
+    }
+  }
 }
 
 // Why a customer's order has no car.
@@ -130,8 +140,9 @@ fn Allocation.settle(edit self) {
 }
 
 // Takes back a showroom car, by its number from 1, and offers it to the other dealers. Its dealer
-// is offered no more of that version this month.
-pub fn Allocation.decline(edit self, car_number: Int, dealer_name: Str) fails Refusal {
+// is offered no more of that version this month. If it names a version, the car has to match.
+pub fn Allocation.decline(edit self, car_number: Int, dealer_name: Str, version: Str? = none)
+    fails Refusal {
   claim never panics
   claim terminates
   claim never uses BuildList.assign except [Allocation.give]
@@ -139,12 +150,16 @@ pub fn Allocation.decline(edit self, car_number: Int, dealer_name: Str) fails Re
   claim identical(@list.factory, old @list.factory) and @dealers == old @dealers
   claim every at, standing in old @standings { has_same_rate(@standings[at], standing) }
 
-  // A dealer can decline any showroom car of its own, and no other.
+  // A dealer can decline any showroom car of its own that's of the version it means, and no other.
   claim succeeds
     == (1 <= car_number <= old @list.cars.size
       and (old @list.cars)[car_number - 1].award is some(award)
       and award.request.purpose is :showroom
-      and @dealers[award.request.dealer].name == dealer_name)
+      and @dealers[award.request.dealer].name == dealer_name
+      and (version is none or version == award.version))
+  claim if fails :other_version(present) {
+    @list.cars.get(car_number - 1)?.award?.version == present
+  }
 
   // The car remembers the decline, and is left over only if no showroom can take it.
   claim if succeeds {
@@ -184,6 +199,7 @@ pub fn Allocation.decline(edit self, car_number: Int, dealer_name: Str) fails Re
   dealer = award.request.dealer
   if @dealers[dealer].name != dealer_name { fail Refusal.not_theirs }
   if award.request.purpose is :customer { fail Refusal.customers_car }
+  if version is some(meant) and meant != award.version { fail Refusal.other_version(award.version) }
 
   for position, choice in @dealers[dealer].choices {
     invariant every request: Request {

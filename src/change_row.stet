@@ -18,8 +18,8 @@ pub ChangeRow is csv.Csv
 // Why a row's change can't be made.
 pub data BadRow { reason: Text }
 
-table Kind | filled: [Str] {
-  decline  | ["dealer", "car"]
+table Kind | filled: [Str]     | optional: [Str] = [] {
+  decline  | ["dealer", "car"] | ["version"]
   order    | ["dealer", "order", "version"]
   verify   | ["order"]
   cancel   | ["order"]
@@ -46,14 +46,14 @@ pub fn ChangeRow.apply_to(self, edit outcome: Allocation) fails BadRow {
   kind = Kind.from_name(@change)
     else fail BadRow { reason: "a change is one of {Kind.all.map(one => one.name).join(", ")}" }
   for (heading, cell) in @cells() {
-    if cell.is_empty() == kind.filled.has(heading) {
+    if cell.is_empty() == kind.filled.has(heading) and not kind.optional.has(heading) {
       fail BadRow { reason: "{heading} must be {if cell.is_empty() { "filled" } else { "empty" }}" }
     }
   }
 
   {
     match kind {
-      :decline => outcome.decline(read_car(@car), @dealer)
+      :decline => outcome.decline(read_car(@car), @dealer, read_optional(@version))
       :order => outcome.add_order(@dealer, @order, @version)
       :verify => outcome.verify(@order)
       :cancel => outcome.cancel(@order)
@@ -61,8 +61,12 @@ pub fn ChangeRow.apply_to(self, edit outcome: Allocation) fails BadRow {
       :amend => outcome.amend(@order, @version)
     }
   } catch Refusal(refusal) {
-    fail BadRow { reason: refusal.message }
+    fail BadRow { reason: "{refusal}" }
   }
+}
+
+fn read_optional(cell: Str) -> Str? {
+  if cell.is_empty() { none } else { cell }
 }
 
 fn read_car(cell: Str) -> Int {

@@ -61,7 +61,7 @@ fn apply_declines(edit outcome: Allocation, file: cli.File) {
   for decline in read_rows<Decline>(file) {
     outcome.decline(decline.car, decline.dealer) catch refusal {
       fail BadInput {
-        message: "{file}: {decline.dealer} can't decline car {decline.car}: {refusal.message}",
+        message: "{file}: {decline.dealer} can't decline car {decline.car}: {refusal}",
       }
     }
   }

@@ -58,6 +58,15 @@ test "a caller can make each change, and read a car's history" {
     == [("Eco", new_cars.Cause.amended("Base"))]
 }
 
+test "a caller can say which version it declines" {
+  var outcome = new_cars.allocate(Month.from_json(march))
+  expect outcome.decline(4, "Ashby", each("Eco", "")) fails Refusal.other_version("Sport")
+  expect "{Refusal.other_version("Sport")}" == "the car's version is now Sport"
+  expect Refusal.not_theirs.message == "it isn't awarded to that dealer"
+  outcome.decline(4, "Ashby", "Sport")
+  expect new_cars.to_text(outcome) == march_report
+}
+
 test "a caller can tell whether a dealer was ranked by its own rate or the average" {
   var plan = Month.from_json(march)
   plan.dealers[0].days_out_of_stock = 24
