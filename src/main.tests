@@ -282,3 +282,29 @@ test "a decline that's refused anyway keeps its reason, whatever version it name
     expect run_changes(row) == refused("changes.csv: change 1 ({row}) is refused: {reason}")
   })
 }
+
+test "a month with an empty name or id is refused, and says which kind" with scenarios {
+  with_demo(() => {
+    (before, after, mistake) = each(
+      (`"B-17"`, `""`, "Brook has an order with an empty id"),
+      (`"Dale"`, `""`, "a dealer's name is empty"),
+      (`"Base": []`, `"Base": [], "": []`, "a version's name is empty"),
+      (`"sunroof": 1`, `"sunroof": 1, "": 1`, "an option's name is empty"),
+    )
+    write_file("bad.json", march.replace(before, after))
+    expect run_command("bad.json") == refused("bad.json: {mistake}")
+  })
+}
+
+test "a name that's only a space is accepted, and a change can use it" with scenarios {
+  with_demo(() => {
+    var month = march.replace("B-17", " ")
+    if each(false, true) {
+      month = month.replace("Dale", " ").replace("Eco", " ").replace("red", " ")
+    }
+
+    write_file("march.json", month)
+    rows = csv.rows(run_changes("cancel,,, ,,,", "--csv").stdout, ',')
+    expect rows[1][..4] == ["1", "Cole", "Top", "order C-3"]
+  })
+}
