@@ -28,6 +28,11 @@ pub type Allocation {
   claim every dealer in @dealers { @list.factory.offers_all_of(dealer) }
   claim every dealer in @dealers { dealer.asks_only_for(@wanted) }
   claim every version in @wanted { @list.factory.versions.has(version) }
+  // A change can name every dealer, order, version and option, since none has an empty name.
+  claim every dealer in @dealers {
+    dealer.name != "" and every order in dealer.orders { order.id != "" }
+  }
+  claim not @list.factory.versions.has("") and not @list.factory.limits.has("")
   // A choice is closed exactly when its own dealer has declined that version.
   claim every request: Request {
     request.purpose is :customer
