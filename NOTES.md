@@ -71,6 +71,8 @@ a limit. For now:
 - A month is refused if it names an unknown version or option, repeats a dealer's name or an order's
   id, or has a dealer that was out of stock for longer than the period, or that sold cars while out
   of stock on every day.
+- A month is also refused if a dealer's, version's or option's name, or an order's id, is empty,
+  since no change could name it. One that's only spaces is accepted.
 - Names and ids are compared exactly, so "Brook" and "brook " are two dealers. They're written as
   they are, so a spreadsheet may take one that starts with `=` in `--csv` for a formula.
 - Counts of cars, and the total of all sales, are at most 4,294,967,295. A period is 1 to 65,535 days.

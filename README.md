@@ -45,7 +45,8 @@ and why, each dealer's total, and the options used. `--csv` prints just the buil
 
 A month is a JSON file like [demo/march.json](demo/march.json). Unknown fields are refused.
 `limits`, `orders` and `choices` may be left out, and are then empty. Every other field is required,
-including each order's `verified` and each choice's `quantity`.
+including each order's `verified` and each choice's `quantity`. No dealer, version or option may
+have an empty name, nor any order an empty id.
 
 | Field | Meaning |
 |-|-|
@@ -215,8 +216,10 @@ options without waiting for a turn, and keeps the explanation that it had.
 
 - A refused decline or change alters nothing.
 - A late order, a verification, a cancellation or a new limit is refused exactly when it names
-  something unknown, reuses an id, verifies a verified order or names a cancelled one. Otherwise it's
-  recorded as given, and it alters no other limit, nor what any other order or choice asks for.
+  something unknown, gives an empty or used id, verifies a verified order or names a cancelled one.
+  Otherwise it's recorded as given, and it alters no other limit, nor what any other order or choice
+  asks for.
+- No dealer, version or option has an empty name, and no order an empty id.
 - An amendment is refused exactly when it names an unknown order or version or a cancelled order, or
   the order has a car and the new version needs an option that isn't left for it. That means that
   the limit is 0, or that other customers' cars use it up.

@@ -29,10 +29,8 @@ pub type Allocation {
   claim every dealer in @dealers { dealer.asks_only_for(@wanted) }
   claim every version in @wanted { @list.factory.versions.has(version) }
   // A change can name every dealer, order, version and option, since none has an empty name.
-  claim every dealer in @dealers {
-    dealer.name != "" and every order in dealer.orders { order.id != "" }
-  }
-  claim not @list.factory.versions.has("") and not @list.factory.limits.has("")
+  claim @list.factory.has_no_empty_name()
+    and every dealer in @dealers { dealer.has_no_empty_name() }
   // A choice is closed exactly when its own dealer has declined that version.
   claim every request: Request {
     request.purpose is :customer
@@ -67,6 +65,7 @@ pub table Refusal              | message: Str {
   other_version(present: Text) | "the car is now another version"
   no_such_dealer               | "no dealer has that name"
   no_such_version              | "the factory has no such version"
+  empty_id                     | "an order's id can't be empty"
   id_was_used                  | "that order id has already been used"
   no_such_option               | "the factory has no such option"
   no_such_order                | "no order has that id"

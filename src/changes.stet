@@ -14,7 +14,8 @@ pub fn Allocation.add_order(edit self, dealer_name: Str, id: Str, version: Str) 
   }
 
   claim succeeds
-    == (not (old self).has_order(id)
+    == (id != ""
+      and not (old self).has_order(id)
       and (old @list.factory).versions.has(version)
       and any dealer in old @dealers { dealer.name == dealer_name })
   claim identical(@list.factory, old @list.factory) and identical(@withdrawn, old @withdrawn)
@@ -30,6 +31,7 @@ pub fn Allocation.add_order(edit self, dealer_name: Str, id: Str, version: Str) 
   claim every at, car in old @list.cars { only_yields_to_orders(car, @list.cars[at]) }
 
   dealer = @dealers.find_where(one => one.name == dealer_name) else fail Refusal.no_such_dealer
+  if id.is_empty() { fail Refusal.empty_id }
   if @find_order(id) is not none { fail Refusal.id_was_used }
   if not @list.factory.versions.has(version) { fail Refusal.no_such_version }
 

@@ -117,7 +117,7 @@ test "a refused order changes nothing" {
   var outcome = march()
   expect outcome.add_order("cole", "C-6", "Base") fails :no_such_dealer
   expect outcome.add_order("Cole", each("B-17", "C-5"), "Base") fails :id_was_used
-  expect outcome.add_order("Cole", "", "Base") fails _
+  expect outcome.add_order("Cole", "", "Base") fails :empty_id
   expect outcome.add_order("Cole", "C-6", "Van") fails :no_such_version
   expect lines_of(outcome) == lines_of(march())
 }

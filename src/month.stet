@@ -36,7 +36,7 @@ pub data Choice { version: Text, quantity: u32 }
 
 Month is Json
 
-// The ways in which a month can contradict itself.
+// The ways in which a month can contradict itself, or have something that no change could name.
 pub type Mistake =
   | unknown_option(version: Text, option: Text)
   | unknown_version(dealer: Text, version: Text)
@@ -45,6 +45,10 @@ pub type Mistake =
   | out_of_stock_too_long(dealer: Text)
   | sold_without_stock(dealer: Text)
   | too_many_sales
+  | empty_dealer_name
+  | empty_version_name
+  | empty_option_name
+  | empty_order_id(dealer: Text)
 
 Mistake is Shown {
   fn text(self) -> Text {
@@ -56,6 +60,10 @@ Mistake is Shown {
       :out_of_stock_too_long(dealer) => "{dealer} was out of stock for longer than the period"
       :sold_without_stock(dealer) => "{dealer} sold cars, but was out of stock on every day"
       :too_many_sales => "the dealers' sales add up to more than {u32.max_value()}"
+      :empty_dealer_name => "a dealer's name is empty"
+      :empty_version_name => "a version's name is empty"
+      :empty_option_name => "an option's name is empty"
+      :empty_order_id(dealer) => "{dealer} has an order with an empty id"
     }
   }
 }
@@ -81,8 +89,10 @@ pub fn Month.validate(self) fails Mistake {
 
     invariant names.size == at
     invariant are_distinct(@dealers[..at])
-    invariant every one in @dealers[..at] { @is_valid_dealer(one) }
+    invariant every one in @dealers[..at] { @is_valid_dealer(one) and one.has_no_empty_name() }
 
+    if dealer.name.is_empty() { fail Mistake.empty_dealer_name }
+    if dealer.orders.any(order => order.id.is_empty()) { fail Mistake.empty_order_id(dealer.name) }
     if not names.add(dealer.name) { fail Mistake.repeated_dealer(dealer.name) }
     for position, order in dealer.orders {
       invariant every id: Text {
@@ -106,8 +116,10 @@ pub fn Month.validate(self) fails Mistake {
 }
 
 fn Factory.validate(self) {
-  claim succeeds == @limits_every_option()
+  claim succeeds == (@limits_every_option() and @has_no_empty_name())
 
+  if @versions.has("") { fail Mistake.empty_version_name }
+  if @limits.has("") { fail Mistake.empty_option_name }
   for version, options in @versions {
     if options.first_where(option => not @limits.has(option)) is some(unknown) {
       fail Mistake.unknown_option(version, unknown)

@@ -55,6 +55,13 @@ test "names have to be known, and used once" {
     == "two orders have the id 7"
 }
 
+test "an empty name or id is called empty, even if it's also repeated" {
+  unnamed = dealer_named("", orders: [ordered("", "Eco")])
+  expect mistake_in([unnamed, unnamed]) == "a dealer's name is empty"
+  expect mistake_in([dealer_named("A", orders: [ordered("", "Eco", false), ordered("", "Eco")])])
+    == "A has an order with an empty id"
+}
+
 test "sales have to fit the period" {
   expect mistake_in([dealer_named("A", sold: 0, days_out_of_stock: 30)]) == "none"
   expect mistake_in([dealer_named("A", sold: 1, days_out_of_stock: 30)])

@@ -4,8 +4,9 @@ part of month
 // A month is accepted exactly when this holds.
 pub spec fn Month.is_valid(self) -> Bool {
   @factory.limits_every_option()
+    and @factory.has_no_empty_name()
     and are_distinct(@dealers)
-    and (every dealer in @dealers { @is_valid_dealer(dealer) })
+    and (every dealer in @dealers { @is_valid_dealer(dealer) and dealer.has_no_empty_name() })
     and @dealers.sum(dealer => dealer.sold) <= u32.max_value()
 }
 
@@ -13,6 +14,14 @@ pub spec fn Factory.limits_every_option(self) -> Bool {
   every _, options in @versions {
     every option in options { @limits.has(option) }
   }
+}
+
+pub spec fn Factory.has_no_empty_name(self) -> Bool {
+  not @versions.has("") and not @limits.has("")
+}
+
+pub spec fn Dealer.has_no_empty_name(self) -> Bool {
+  @name != "" and every order in @orders { order.id != "" }
 }
 
 // Whether this option's limit is now `count`, and the factory is otherwise as it was.
