@@ -308,3 +308,17 @@ test "a name that's only a space is accepted, and a change can use it" with scen
     expect rows[1][..4] == ["1", "Cole", "Top", "order C-3"]
   })
 }
+
+test "a refused amendment names each option that's short, and no other" with scenarios {
+  with_demo(() => {
+    (earlier, version, short) = each(
+      ("limit,,,,,red,2", "Top", "sunroof"),
+      ("limit,,,,,red,1", "Top", "red and sunroof"),
+      ("limit,,,,,red,0", "Sport", "red"),
+    )
+    row = "amend,,,C-4,{version},,"
+    reason = "its car would go over the limit for {short}, even with no showroom cars"
+    expect run_changes("{earlier}\n{row}")
+      == refused("changes.csv: change 2 ({row}) is refused: {reason}")
+  })
+}
