@@ -390,6 +390,22 @@ fn Model.orders(self) -> List<Want> {
   orders
 }
 
+const no_cells = ChangeRow {
+  change: "",
+  dealer: "",
+  car: "",
+  order: "",
+  version: "",
+  option: "",
+  count: "",
+}
+
+// Why a row is refused, or none if its change was made.
+fn refusal_of(row: ChangeRow, edit real: Allocation) -> Text? {
+  row.apply_to(edit real) catch bad { return bad.reason }
+  none
+}
+
 // Makes one change in both, and leaves it to the caller to have the model award cars.
 fn make_random_change(edit rng: random.Rng, edit model: Model, edit real: Allocation) {
   match rng.below(9) {
@@ -439,6 +455,9 @@ fn make_random_change(edit rng: random.Rng, edit model: Model, edit real: Alloca
         model = after
       } else {
         expect real.amend(id, version) fails :option_used_up
+        short = model.lacking(version, model.customers_cars().filter(car => car != order))
+        expect refusal_of(ChangeRow { ..no_cells, change: "amend", order: id, version }, edit real)
+          == "its car would go over the limit for {short.join(" and ")}, even with no showroom cars"
       }
     }
     else => {
@@ -457,6 +476,7 @@ fn month_to_change(edit rng: random.Rng) -> Month {
   plan.factory.limits["sunroof"] = u32(rng.below(6))
   for version in ["Eco", "Sport", "Top"] {
     if rng.below(2) == 0 { plan.factory.versions[version].push("sunroof") }
+    rng.shuffle(edit plan.factory.versions[version])  // Shortages are named in the version's order.
   }
 
   plan
@@ -483,22 +503,6 @@ test "the library agrees with the model after each change" {
   for words in ["declined", "for order", "cancelled", "was cut", "changed from"] {
     expect events.count(event => event.words.contains(words)) > 300
   }
-}
-
-const no_cells = ChangeRow {
-  change: "",
-  dealer: "",
-  car: "",
-  order: "",
-  version: "",
-  option: "",
-  count: "",
-}
-
-// Why a row is refused, or none if its change was made.
-fn refusal_of(row: ChangeRow, edit real: Allocation) -> Text? {
-  row.apply_to(edit real) catch bad { return bad.reason }
-  none
 }
 
 test "a decline from an earlier list gives up the car that it means, or nothing" {
