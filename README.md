@@ -119,8 +119,9 @@ and the message names the car's present version.
 A change is refused if it names an unknown change, dealer, version, option or order, has a cell
 wrongly empty or filled, gives a count that no limit could be, uses an id that was ever used,
 verifies a verified order, or verifies, cancels or amends a cancelled one. So is an amendment whose
-car would need an option that other customers' cars alone use up, or whose limit is 0. The command
-then says which change and why, prints no list, and exits with 1.
+car would need an option that other customers' cars alone use up, or whose limit is 0, and the message
+names each such option once, in the version's order. The command says which change was refused and
+why, prints no list, and exits with 1.
 
 ## The library
 
@@ -142,8 +143,9 @@ with the figures behind it, and its `history`. `explain` puts those into words. 
 `is_rate_average` says whether it's the average. `outcome.why_waiting` says why an order has no car.
 A cancelled order stays in `outcome.dealers`, and its reason is `:cancelled`. Each change is a
 method of `outcome`. `allocate` fails with a `Mistake`, and a change with a `Refusal`, which
-`"{refusal}"` puts into words. `:other_version` holds the car's present version. The library does no
-input or output. [new_cars.stet](new_cars.stet) lists what it offers.
+`"{refusal}"` puts into words. `:other_version` holds the car's present version, and
+`:option_used_up` the options that an amendment is short of. The library does no input or output.
+[new_cars.stet](new_cars.stet) lists what it offers.
 
 ## What's proved
 
@@ -222,7 +224,8 @@ options without waiting for a turn, and keeps the explanation that it had.
 - No dealer, version or option has an empty name, and no order an empty id.
 - An amendment is refused exactly when it names an unknown order or version or a cancelled order, or
   the order has a car and the new version needs an option that isn't left for it. That means that
-  the limit is 0, or that other customers' cars use it up.
+  the limit is 0, or that other customers' cars use it up. A refusal for that holds each such option
+  once, and no other.
 - An amendment changes its order's version, and nothing else on any dealer's list. If the order had a
   car, it keeps it under the same number, in the new version, and the car's history records that. No
   other customer's car changes, nor does any limit.

@@ -71,13 +71,15 @@ pub table Refusal              | message: Str {
   no_such_order                | "no order has that id"
   already_verified             | "the order is already verified"
   order_cancelled              | "the order was cancelled"
-  option_used_up               | "its car would go over an option's limit, even with no showroom cars"
+  option_used_up(List<Text>)   | "its car would go over an option's limit, even with no showroom cars"
 }
 
 Refusal is Shown {
   fn text(self) -> Text {
     match self {
       :other_version(present) => "the car's version is now {present}"
+      :option_used_up(options) =>
+        "its car would go over the limit for {options.join(" and ")}, even with no showroom cars"
       else => @message
     }
   }

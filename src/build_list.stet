@@ -113,6 +113,13 @@ pub spec fn BuildList.has_room_to_switch(self, car: Car, version: Str) -> Bool {
   }
 }
 
+// Whether this version has this option, and the other customers' cars leave none for this one.
+pub spec fn BuildList.is_short_for(self, car: Car, version: Str, option: Str) -> Bool {
+  needs_option(@factory, version, option)
+    and @factory.limits.get(option) is some(limit)
+    and @used_by_orders(option) - Int(has_option(@factory, car, option)) >= limit
+}
+
 // Whether this version has this option, and the cars that count for this purpose use it all.
 pub spec fn BuildList.is_ruled_out_by(self, version: Str, purpose: Purpose, option: Str) -> Bool {
   needs_option(@factory, version, option)
@@ -275,8 +282,30 @@ pub fn BuildList.can_switch(self, from: Str, to: Str) -> Bool {
       or @used_by_orders(option) < limit
   }
 
+  @shortages_to_switch(from, to).is_empty()
+}
+
+// The options that keep a customer's car from such a switch, once each, in the new version's order.
+pub fn BuildList.shortages_to_switch(self, from: Str, to: Str) -> List<Text> {
+  proved require @factory.versions.has(from) and @factory.versions.has(to)
+  claim every option: Text {
+    result.count_of(option)
+      == Int(@is_ruled_out_by(to, :customer, option) and not needs_option(@factory, from, option))
+  }
+
   kept = @factory.versions[from]
-  @factory.versions[to].all(option => kept.has(option) or not @is_used_up(option, :customer))
+  needed = @factory.versions[to]
+  var shortages = List<Text>()
+  for at, option in needed {
+    invariant every one: Text {
+      shortages.count_of(one)
+        == Int(needed[..at].has(one) and not kept.has(one) and @is_ruled_out_by(to, :customer, one))
+    }
+
+    if not kept.has(option) and @is_used_up(option, :customer) { shortages.push_unique(option) }
+  }
+
+  shortages
 }
 
 // Whether the limits allow any version, wanted or not. It may read every one of them.

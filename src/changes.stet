@@ -130,6 +130,13 @@ pub fn Allocation.amend(edit self, id: Str, version: Str) fails Refusal {
         if fills(car, order) { (old @list).has_room_to_switch(car, version) }
       })
 
+  // The refusal names each option that's short, once, and no other.
+  claim if fails :option_used_up(options) {
+    @find_order(id) is some(order) and @find_car(order) is some(at) and every option: Text {
+      options.count_of(option) == Int(@list.is_short_for(@list.cars[at], version, option))
+    }
+  }
+
   claim identical(@list.factory, old @list.factory) and identical(@withdrawn, old @withdrawn)
   claim if succeeds {
     (old self).find_order(id) is some(order)
@@ -157,7 +164,10 @@ pub fn Allocation.amend(edit self, id: Str, version: Str) fails Refusal {
   if @version_of(order) == version { return }
 
   if @find_car(order) is some(at) {
-    if not @list.can_switch(@version_of(order), version) { fail Refusal.option_used_up }
+    if not @list.can_switch(@version_of(order), version) {
+      fail Refusal.option_used_up(@list.shortages_to_switch(@version_of(order), version))
+    }
+
     @switch_car(at, version)
   } else {
     @wanted.add(version)

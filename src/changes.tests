@@ -340,10 +340,17 @@ test "an amendment isn't a decline, so the dealer's showroom may get the old ver
 test "a car can keep a used-up option, but can't gain one that showrooms can't give up" {
   var outcome = one_red_car(1)
   outcome.set_limit("hybrid", 0)
-  expect outcome.amend("A-1", "Top") fails :option_used_up
+  expect outcome.amend("A-1", "Top") fails :option_used_up(["hybrid"])
   outcome.set_limit("hybrid", 1)
   outcome.amend("A-1", "Top")
   expect moved(one_red_car(1), outcome) == ["1 Ashby Top A-1"]
+}
+
+test "a refused amendment names an option once, in the version's order" {
+  var plant = factory(1, hybrid: 0, red: 0)
+  plant.versions["Top"] = ["red", "hybrid", "red"]
+  var outcome = allocate(month_of(plant, [dealer_named("A", orders: [ordered("1", "Base")])]))
+  expect outcome.amend("1", "Top") fails :option_used_up(["red", "hybrid"])
 }
 
 test "an order with no car can be amended to a version that other customers crowd out" {
@@ -358,7 +365,9 @@ test "a refused amendment changes nothing" {
   var outcome = march()
   expect outcome.amend("C-9", "Base") fails :no_such_order
   expect outcome.amend("C-4", "Van") fails :no_such_version
-  expect outcome.amend("C-4", "Top") fails :option_used_up  // B-17 has the only sunroof.
+
+  // B-17 has the only sunroof.
+  expect outcome.amend("C-4", "Top") fails :option_used_up(["sunroof"])
   expect lines_of(outcome) == lines_of(march()) and outcome.dealers == march().dealers
 
   outcome.cancel("C-4")

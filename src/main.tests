@@ -156,7 +156,10 @@ test "a refused change is named, with the reason, and no list is printed" with s
       ("amend,,,C-4,,,", "version must be filled"),
       ("amend,Cole,,C-4,Base,,", "dealer must be empty"),
       ("amend,,,A-1,Base,,", "the order was cancelled"),
-      ("amend,,,C-4,Top,,", "its car would go over an option's limit, even with no showroom cars"),
+      (
+        "amend,,,C-4,Top,,",
+        "its car would go over the limit for sunroof, even with no showroom cars",
+      ),
       ("Cancel,,,C-4,,,", "a change is one of decline, order, verify, cancel, limit, amend"),
       (",,,,,,", "a change is one of decline, order, verify, cancel, limit, amend"),
     ]

@@ -454,7 +454,7 @@ fn make_random_change(edit rng: random.Rng, edit model: Model, edit real: Alloca
         real.amend(id, version)
         model = after
       } else {
-        expect real.amend(id, version) fails :option_used_up
+        expect real.amend(id, version) fails :option_used_up(..)
         short = model.lacking(version, model.customers_cars().filter(car => car != order))
         expect refusal_of(ChangeRow { ..no_cells, change: "amend", order: id, version }, edit real)
           == "its car would go over the limit for {short.join(" and ")}, even with no showroom cars"

@@ -44,6 +44,7 @@ test "a caller can build a month, and read its awards, reasons and failures" {
 test "a caller can make each change, and read a car's history" {
   var outcome = new_cars.allocate(Month.from_json(march))
   outcome.add_order("Cole", "C-6", "Base")
+  expect outcome.add_order("Cole", "", "Base") fails Refusal.empty_id
   outcome.verify("C-5")
   outcome.cancel("B-17")
   outcome.set_limit("red", 1)
@@ -52,7 +53,7 @@ test "a caller can make each change, and read a car's history" {
   expect outcome.why_waiting(1, 0) == :cancelled
   expect outcome.cancel("B-17") fails Refusal.order_cancelled
 
-  expect outcome.amend("C-4", "Sport") fails Refusal.option_used_up
+  expect outcome.amend("C-4", "Sport") fails Refusal.option_used_up(["red"])
   outcome.amend("C-4", "Base")
   expect outcome.list.cars[1].history.map(loss => (loss.version, loss.cause))
     == [("Eco", new_cars.Cause.amended("Base"))]
