@@ -1,13 +1,10 @@
 # Notes
 
 ## Open questions about the spec
-What should happen when an order that has a car is amended to a version with a used-up option? The
-ticket that added `amend` says that the car becomes the new version, but rule 1 forbids going over
-a limit. For now:
-- If showroom cars hold the option, they're taken back, as for a late order (rule 8).
-- If other customers' cars alone use it up, or its limit is 0, the amendment is refused, and the
-  customer keeps the car as it was. Accepting it would break rule 1, 10 or 11. The ticket doesn't
-  list this refusal, and like any other, it stops the command from printing a list.
+Should a late order's id be refused if it has a line break? A stray quote in the id cells of two
+`order` rows makes one long id of all that's between them. That's valid CSV, so for now it's
+accepted, and the list shows the long id. In any other column, it's refused as an unknown name or
+number.
 
 ## Rules that must always hold
 1. The factory is never asked for more cars than it makes, or for more of an option than it has.
@@ -60,6 +57,8 @@ a limit. For now:
   shortages in its explanation too.
 - An order that's verified late, or whose car was taken back, never takes another customer's car,
   even one further down the same list.
+- An amended car takes a used-up option from showroom cars. It's refused if other customers' cars
+  use the option up or its limit is 0, even when it's switching back to a version that it had.
 - An amended car gets the options that it needs before any waiting order is served, whichever dealer
   is needier. An order with no car can be amended to any version, even one that can't be built.
 - A cancelled order can't be amended, even to the version that it already has.

@@ -69,11 +69,25 @@ empty one, so that a slip can't spill into a column that nothing reads.
 
 It exits with 1 for a mistake in a file, and 2 for a wrong argument or a file that can't be read.
 
-A month of 3,000 dealers and 100,000 cars takes under a second. If options run out before production
-does, each decline or change may reread every dealer's choices, on every run. That takes about 3 ms
-with 10 choices per dealer, and up to 40 ms with 200. With 10, a thousand changes take 1 to 6
-seconds, or 8 to 14 if each one raises or cuts a limit by thousands of cars. An amendment takes
-about as long as a late order.
+### How long it takes
+
+A month of 3,000 dealers and 100,000 cars takes under a second. Every run makes all the declines and
+changes again, so it pays for them again. These times were measured on such a month with 60,000
+orders and 10 choices per dealer, where every mix of 2, 5 or 15 options is a version.
+
+| Changes | 4 versions | 32 versions | 32,768 versions |
+|-|-|-|-|
+| one limit raised from 0 to 40,000 | 0.4 s | 0.5 s | 0.8 s |
+| ten: five limits each cut to 0 and raised again | | 3 s | 4 s |
+| a thousand late orders | 3 s | 5 s | 12 s |
+| a thousand that each raise or cut a limit by 5,000 cars | 36 s | 52 s | 70 s |
+
+- Any decline or change may reread the cars, and every dealer's orders and choices. That takes about
+  3 to 12 ms with 10 choices per dealer, and up to 40 ms with 200. An amendment takes about as long
+  as a late order.
+- Beyond that, the time grows with the number of cars that the changes move. Each car that's taken
+  back for an order costs more with more dealers, and with more different versions in showrooms.
+- Versions that nobody asks for cost little more than the time to read them.
 
 ## Changes
 
@@ -109,6 +123,9 @@ releases the options that it no longer has. If it lacks one, showroom cars are t
 order has no car, no history records the amendment, and one to the version that the order already
 has changes nothing. An amendment isn't a decline.
 
+Raising a limit again doesn't undo a cut: the cars that it moved stay with their new dealers. So
+correct a mistyped row in place, before the list goes out.
+
 A car's explanation ends with its history, such as "taken from Brook as Base for order C-6". A free
 car whose last event wasn't a decline is listed under "Freed, and no dealer can take them".
 
@@ -117,11 +134,11 @@ from an earlier list, fill in its version. If the car is now anything else, the 
 and the message names the car's present version.
 
 A change is refused if it names an unknown change, dealer, version, option or order, has a cell
-wrongly empty or filled, gives a count that no limit could be, uses an id that was ever used,
-verifies a verified order, or verifies, cancels or amends a cancelled one. So is an amendment whose
-car would need an option that other customers' cars alone use up, or whose limit is 0, and the message
-names each such option once, in the version's order. The command says which change was refused and
-why, prints no list, and exits with 1.
+wrongly empty or filled, gives a count that no limit could be, gives a late order an id that's empty
+or was ever used, verifies a verified order, or verifies, cancels or amends a cancelled one. So is
+an amendment whose car would need an option that other customers' cars alone use up, or whose limit
+is 0, and the message names each such option once, in the version's order. The command says which
+change was refused and why, prints no list, and exits with 1.
 
 ## The library
 
@@ -207,8 +224,8 @@ options without waiting for a turn, and keeps the explanation that it had.
 
 - A dealer can decline any of its own showroom cars, and no other. That car never returns to its
   showroom, and no other award changes.
-- A decline that names a version never gives up a car of another version. If it's refused for that,
-  the version that the refusal holds is the car's.
+- A decline that names a version is made only if the car is that version. An `:other_version`
+  refusal holds the car's present one.
 - After a decline, that dealer's showroom gets no more of that version. All its other choices and its
   orders stay open, and so do other dealers'. A free car is only kept from the showrooms that
   declined it.
@@ -224,8 +241,8 @@ options without waiting for a turn, and keeps the explanation that it had.
 - No dealer, version or option has an empty name, and no order an empty id.
 - An amendment is refused exactly when it names an unknown order or version or a cancelled order, or
   the order has a car and the new version needs an option that isn't left for it. That means that
-  the limit is 0, or that other customers' cars use it up. A refusal for that holds each such option
-  once, and no other.
+  the limit is 0, or that other customers' cars use it up. An `:option_used_up` refusal holds each
+  such option once, and no other.
 - An amendment changes its order's version, and nothing else on any dealer's list. If the order had a
   car, it keeps it under the same number, in the new version, and the car's history records that. No
   other customer's car changes, nor does any limit.
@@ -233,19 +250,22 @@ options without waiting for a turn, and keeps the explanation that it had.
 
 ## What's only tested
 
-- Reading the files, checking each change's cells, passing declines and changes on in order, and
-  which mistake or refusal is named.
+- Reading the files, checking their headings and each change's cells so that no cell is ignored,
+  passing declines and changes on in order, and which mistake or refusal is named.
 - The tie-breaks, and which free car is offered first.
 - Which car is taken back, where several would do.
 - That no history records the amendment of an order with no car.
-- Which option is named, when more than one of a version's options has run out.
+- Which option is named, when more than one of a version's options has run out, and the order in
+  which a refused amendment names them.
 - Putting the proved figures and reasons, and each car's history, into words and tables, and that
   printing doesn't crash.
 
 The library is also compared with a slow model on 4,000 random months, in every award and every word
-of the report, before and after each decline, and on 6,000 more after each of 20 random changes. The
-built command is checked at the size above, with and without a thousand changes or 200 amendments,
-and timed on one dealer's list of 40,000. Another project imports the library and runs the example.
+of the report, before and after each decline, on 6,000 more after each of 20 random changes, and on
+2,000 with declines from an earlier list. The built command is checked with 3,000 dealers and
+100,000 cars, with and without a thousand changes or 200 amendments. It's timed on one dealer's list
+of 40,000, on changes of limits with 32,768 versions, and on each kind of change with 100,000
+versions that nobody asks for. Another project imports the library and runs the example.
 
 ## What's checked at run time
 
