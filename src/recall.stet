@@ -182,6 +182,10 @@ pub fn Showrooms.take_for_order(
   place =
     try @by_dealer[dealer].find_max_by(held => (would_do[held.version], held.choice, held.car))
   prove is_true(@by_dealer[dealer][place], dealer, list, @versions)
+  spec best = @by_dealer[dealer][place]
+  prove would_do[best.version]
+    and score_of(list.factory, @versions[best.version], lacking)
+      == lacking.count(option => has_option(list.factory, list.cars[best.car], option))
   held = @by_dealer[dealer].swap_remove(place)
   @count_by_version[held.version] -= 1
   held.car
