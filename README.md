@@ -65,9 +65,12 @@ or change to the end of its CSV, and run the command again. Every `--declines` r
 the first change, so once you have a file of changes, add later declines to that one.
 
 A CSV file's headings may come in any order. It's refused if it has any heading but its own, even an
-empty one, so that a slip can't spill into a column that nothing reads.
+empty one, so that a slip can't spill into a column that nothing reads. One slip still gets through.
+An id may have a line break in it, so stray quotes in the id cells of two `order` rows join those
+rows, and all that's between them, into one order with a long id. The list shows that id.
 
-It exits with 1 for a mistake in a file, and 2 for a wrong argument or a file that can't be read.
+It exits with 1 for a mistake in a file, and 2 for a wrong argument or a file that can't be read. If
+any decline or change is refused, it prints no list.
 
 ### How long it takes
 
