@@ -89,7 +89,8 @@ test "no production or no dealers make an empty list" {
   expect allocate(month_of(factory(0), [waiting])).summary() == ""
 }
 
-fn three_dealers() -> Allocation {
+// A has the only showroom car, and C and then B are next in line for it.
+fn one_showroom_car() -> Allocation {
   allocate(month_of(factory(2, red: 1), [
     dealer_named("A", orders: [ordered("1", "Eco")], choices: [wants(9, "Top"), wants(9, "Base")]),
     dealer_named("B", in_stock: 9, choices: [wants(1, "Base")]),
@@ -98,7 +99,7 @@ fn three_dealers() -> Allocation {
 }
 
 test "a declined car goes down the line, and never back to a dealer that declined it" {
-  var allocation = three_dealers()
+  var allocation = one_showroom_car()
   expect allocation.summary() == "A Eco, A Top"
   allocation.decline(2, "A")
   expect allocation.summary() == "A Eco, C Sport"
@@ -110,7 +111,7 @@ test "a declined car goes down the line, and never back to a dealer that decline
 }
 
 test "a dealer can decline only its own showroom car" {
-  var allocation = three_dealers()
+  var allocation = one_showroom_car()
   expect allocation.decline(each(Int.min_value(), 0, 3), "A") fails :no_such_car
   expect allocation.decline(2, "B") fails :not_theirs
   expect allocation.decline(1, "A") fails :customers_car

@@ -1,24 +1,15 @@
-// The ticket's cases for changing a list that's already out, and some harder ones.
+// Changes to a list that's already out.
 import ./allocation { Allocation, allocate }
-import ./month { Month }
 import ./report
-import ./samples { dealer_named, factory, month_of, ordered, wants }
+import ./samples { dealer_named, factory, lines_of, march, month_of, ordered, wants }
 
-const march_json: [u8] = embed "../demo/march.json"
-
-fn march() -> Allocation { allocate(Month.from_json(march_json)) }
-
-fn three_dealers() -> Allocation {
+// Ashby and Brook each have one of the two cars, and Cole has asked for nothing.
+fn two_showroom_cars() -> Allocation {
   allocate(month_of(factory(2, red: 1), [
     dealer_named("Ashby", sold: 1, choices: [wants(1, "Base")]),
     dealer_named("Brook", sold: 30, in_stock: 5, choices: [wants(1, "Sport")]),
     dealer_named("Cole", sold: 30, in_stock: 9),
   ]))
-}
-
-// The report's lines, with one space between columns.
-fn lines_of(outcome: Allocation) -> List<Text> {
-  report.to_text(outcome).lines().map(line => line.words().list().join(" "))
 }
 
 // Each car that isn't as it was, as in "4 Brook Base choice 2".
@@ -78,9 +69,9 @@ test "a dealer's order can get the car that it declined" {
 }
 
 test "dealers are compared as they'd be without the car" {
-  var outcome = three_dealers()
+  var outcome = two_showroom_cars()
   outcome.add_order("Cole", "C-1", "Base")
-  expect moved(three_dealers(), outcome) == ["2 Cole Base C-1"]
+  expect moved(two_showroom_cars(), outcome) == ["2 Cole Base C-1"]
 }
 
 test "an order takes one car with both of its options, and not two of its own dealer's" {
@@ -199,7 +190,7 @@ test "a cut takes a customer's car only after every showroom's" {
 }
 
 test "a car that was cut is listed as freed, and its dealer can get it again" {
-  var outcome = three_dealers()
+  var outcome = two_showroom_cars()
   outcome.set_limit("red", 0)
   expect lines_of(outcome)[0] == "Awarded 1 of 2 cars."
   expect report.to_text(outcome).contains("""
@@ -208,7 +199,7 @@ test "a car that was cut is listed as freed, and its dealer can get it again" {
       2  taken from Brook as Sport when red was cut
     """)
   outcome.set_limit("red", 1)
-  expect moved(three_dealers(), outcome) == ["2 Brook Sport choice 1"]
+  expect moved(two_showroom_cars(), outcome) == ["2 Brook Sport choice 1"]
   expect why(outcome, 2)
     == "lowest supply, 5.0 days (5 cars, 30 sold in 30 days); "
       + "taken from Brook as Sport when red was cut"

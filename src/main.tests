@@ -1,15 +1,15 @@
 // These tests run the real main on a simulated machine.
 import random
 import server/scenarios { CommandResult, run_command, write_file }
+import ./samples { march, march_json }
 
-const march: [u8] = embed "../demo/march.json"
 const march_declines: [u8] = embed "../demo/declines.csv"
 const march_changes: [u8] = embed "../demo/changes.csv"
 const march_report: Str = embed "../demo/report.txt"
 
 fn with_demo(scene: fn()) {
   scenarios.run(main, autostart: false, () => {
-    write_file("march.json", march)
+    write_file("march.json", march_json)
     write_file("declines.csv", march_declines)
     scene()
   })
@@ -37,10 +37,10 @@ test "--csv prints a row for each car" with scenarios {
 
 test "a mistake in a file is named, and no list is printed" with scenarios {
   with_demo(() => {
-    write_file("bad.json", march.replace(`"sold": 8`, `"sold": -8`))
+    write_file("bad.json", march_json.replace(`"sold": 8`, `"sold": -8`))
     expect run_command("bad.json")
       == refused(`bad.json: "dealers[0].sold": must be 0 to 4294967295`)
-    write_file("bad.json", march.replace("Brook", "Cole"))
+    write_file("bad.json", march_json.replace("Brook", "Cole"))
     expect run_command("bad.json") == refused("bad.json: two dealers are named Cole")
     write_file("twice.csv", "car,dealer\n4,Ashby\n4,Ashby\n")
     expect run_command("march.json --declines twice.csv")
@@ -83,7 +83,7 @@ test "a missing file of declines isn't taken for an empty one" with scenarios {
 }
 
 test "a damaged month is refused or allocated, and never crashes" (position: u16, byte: u8) {
-  var source = copy march
+  var source = copy march_json
   source[Int(position) % source.size] = byte
   outcome = allocation.allocate(Month.from_json(source)) catch _ { return }
   expect report.to_text(outcome).starts_with("Awarded")
@@ -98,7 +98,7 @@ fn run_changes(rows: Str, arguments: Str = "") -> CommandResult {
 
 test "each kind of change is read from its cells, and made in turn" with scenarios {
   with_demo(() => {
-    var outcome = allocation.allocate(Month.from_json(march))
+    var outcome = march()
     outcome.decline(4, "Ashby")
     outcome.add_order("Ashby", "A-1", "Sport")
     outcome.verify("C-5")
@@ -294,14 +294,14 @@ test "a month with an empty name or id is refused, and says which kind" with sce
       (`"Base": []`, `"Base": [], "": []`, "a version's name is empty"),
       (`"sunroof": 1`, `"sunroof": 1, "": 1`, "an option's name is empty"),
     )
-    write_file("bad.json", march.replace(before, after))
+    write_file("bad.json", march_json.replace(before, after))
     expect run_command("bad.json") == refused("bad.json: {mistake}")
   })
 }
 
 test "a name that's only a space is accepted, and a change can use it" with scenarios {
   with_demo(() => {
-    var month = march.replace("B-17", " ")
+    var month = march_json.replace("B-17", " ")
     if each(false, true) {
       month = month.replace("Dale", " ").replace("Eco", " ").replace("red", " ")
     }

@@ -5,8 +5,7 @@ import random
 import ./allocation { Allocation, allocate }
 import ./change_row { ChangeRow }
 import ./month { Month }
-import ./report
-import ./samples { dealer_named, factory, month_of, ordered, wants }
+import ./samples { dealer_named, factory, lines_of, month_of, ordered, wants }
 
 data Want { dealer: Int, is_order: Bool, position: Int, version: Text }
 data Decline { car: Int, dealer: Int, version: Text }
@@ -312,10 +311,6 @@ fn Model.report_lines(self) -> List<Text> {
     + section("Scarce options", "Option Used Limit", options)
 }
 
-fn report_lines_of(real: Allocation) -> List<Text> {
-  report.to_text(real).lines().map(line => line.words().list().join(" "))
-}
-
 fn cars_of(real: Allocation) -> List<Want?> {
   real.list.cars.map(car => car.award.map(award => Want {
     dealer: award.request.dealer,
@@ -361,7 +356,7 @@ test "the library agrees with the model, before and after each decline" {
     var real = allocate(model.plan)
     model.award_all()
     expect cars_of(real) == model.cars
-    expect report_lines_of(real) == model.report_lines()
+    expect lines_of(real) == model.report_lines()
 
     for _ in 0..model.cars.size {
       car = rng.below(model.cars.size)
@@ -371,7 +366,7 @@ test "the library agrees with the model, before and after each decline" {
       model.decline(car, want)
       model.award_all()
       expect cars_of(real) == model.cars
-      expect report_lines_of(real) == model.report_lines()
+      expect lines_of(real) == model.report_lines()
       declined += 1
     }
   }
@@ -494,7 +489,7 @@ test "the library agrees with the model after each change" {
       make_random_change(edit rng, edit model, edit real)
       model.award_all()
       expect cars_of(real) == model.cars
-      expect report_lines_of(real) == model.report_lines()
+      expect lines_of(real) == model.report_lines()
     }
 
     events.append(model.events)
@@ -546,7 +541,7 @@ test "a decline from an earlier list gives up the car that it means, or nothing"
       expect cars_of(real) == model.cars
     }
 
-    expect report_lines_of(real) == model.report_lines()
+    expect lines_of(real) == model.report_lines()
   }
 
   expect stale > 50

@@ -1,5 +1,11 @@
-// Small months for the tests to share.
+// What the tests share: the demo's month, ways to build small ones, and a way to read the report.
+import ./allocation { Allocation, allocate }
 import ./month { Choice, Dealer, Factory, Month, Order }
+import ./report
+
+pub const march_json: [u8] = embed "../demo/march.json"
+
+pub fn march() -> Allocation { allocate(Month.from_json(march_json)) }
 
 pub fn factory(production: u32, hybrid: u32 = 99, red: u32 = 99) -> Factory {
   var versions = Map<Text, List<Text>>()
@@ -30,4 +36,9 @@ pub fn wants(quantity: u32, version: Str) -> Choice { Choice { version, quantity
 
 pub fn ordered(id: Str, version: Str, verified: Bool = true) -> Order {
   Order { id, version, verified }
+}
+
+// The report's lines, with one space between columns.
+pub fn lines_of(outcome: Allocation) -> List<Text> {
+  report.to_text(outcome).lines().map(line => line.words().list().join(" "))
 }

@@ -2,7 +2,7 @@
 import ./allocation { Allocation, allocate }
 import ./month { Dealer, Month }
 import ./report
-import ./samples { dealer_named, factory, month_of, ordered, wants }
+import ./samples { dealer_named, factory, lines_of, month_of, ordered, wants }
 
 fn wanting_base(name: Str, sold: u32, days_out_of_stock: u16, in_stock: u32) -> Dealer {
   dealer_named(name, sold, days_out_of_stock, in_stock, choices: [wants(9, "Base")])
@@ -25,11 +25,6 @@ fn awards(outcome: Allocation) -> List<Text> {
   })
 }
 
-// Whether the report has this row, with one space between columns.
-fn has_row(outcome: Allocation, row: Str) -> Bool {
-  report.to_text(outcome).lines().any(line => line.words().list().join(" ") == row)
-}
-
 test "one day in stock without a sale doesn't rank a dealer last" {
   outcome = allocate(month_with_ashby(sold: 0, days_out: 29, in_stock: 1, production: 4))
   rate = "the dealers' average of 31 sold in 61 days"
@@ -39,7 +34,7 @@ test "one day in stock without a sale doesn't rank a dealer last" {
     "Ashby: lowest supply, 5.9 days (3 cars, {rate})",
     "Ashby: lowest supply, 7.9 days (4 cars, {rate})",
   ]
-  expect has_row(outcome, each("Ashby 0 4 9.8", "Brook 0 0 20.0", "Cole 0 0 600.0"))
+  expect lines_of(outcome).has(each("Ashby 0 4 9.8", "Brook 0 0 20.0", "Cole 0 0 600.0"))
 }
 
 test "six days in stock are short of history, and seven aren't" {
@@ -48,7 +43,7 @@ test "six days in stock are short of history, and seven aren't" {
 
   outcome = allocate(month_with_ashby(sold: 1, days_out: 23, in_stock: 4))
   expect awards(outcome) == ["Brook: lowest supply, 20.0 days (20 cars, 30 sold in 30 days)"]
-  expect has_row(outcome, "Ashby 0 0 28.0")
+  expect lines_of(outcome).has("Ashby 0 0 28.0")
 }
 
 test "a dealer that beat the average in its few days keeps its own rate" {
@@ -75,7 +70,7 @@ test "in a period under a week, only a dealer that ran out is short of history" 
   plan.period_days = 5
   outcome = allocate(plan)
   expect awards(outcome) == ["Brook: lowest supply, 20.0 days (20 cars, 5 sold in 5 days)"]
-  expect has_row(outcome, "Ashby 0 0 unlimited")
+  expect lines_of(outcome).has("Ashby 0 0 unlimited")
 
   plan.dealers[0].days_out_of_stock = 1
   expect awards(allocate(plan))
@@ -88,8 +83,8 @@ test "the average ranks a dealer's orders too" {
   plan.dealers[1].orders = [ordered("B-1", "Base")]
   outcome = allocate(plan)
   why = "lowest supply, 2.0 days (1 car, the dealers' average of 31 sold in 61 days)"
-  expect has_row(outcome, "1 Ashby Base order A-1 {why}")
-  expect has_row(outcome, "B-1 Brook Base other orders took all the production")
+  expect lines_of(outcome).has("1 Ashby Base order A-1 {why}")
+  expect lines_of(outcome).has("B-1 Brook Base other orders took all the production")
 }
 
 test "the average decides who's offered a declined car" {
