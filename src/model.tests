@@ -1,17 +1,12 @@
 // A slow model of the rules, which counts everything afresh for each car and calls none of the
-// library's code. The library has to agree with it on random months, in every award and in every
-// word of the report.
-import random
-import ./allocation { Allocation, allocate }
-import ./change_row { ChangeRow }
+// library's code. agreement.tests compares the library with it.
 import ./month { Month }
-import ./samples { dealer_named, factory, lines_of, month_of, ordered, wants }
 
-data Want { dealer: Int, is_order: Bool, position: Int, version: Text }
-data Decline { car: Int, dealer: Int, version: Text }
-data Event { car: Int, words: Text }
+pub data Want { dealer: Int, is_order: Bool, position: Int, version: Text }
+pub data Decline { car: Int, dealer: Int, version: Text }
+pub data Event { car: Int, words: Text }
 
-data Model {
+pub data Model {
   plan: Month,
   cars: List<Want?> = [],
   declines: List<Decline> = [],
@@ -67,11 +62,11 @@ fn Model.used(self, option: Str, cars: [Want?]) -> Int {
 }
 
 // The options of this version that these cars use up.
-fn Model.lacking(self, version: Str, cars: [Want?]) -> List<Text> {
+pub fn Model.lacking(self, version: Str, cars: [Want?]) -> List<Text> {
   @plan.factory.versions[version].filter(one => @used(one, cars) >= @plan.factory.limits[one])
 }
 
-fn Model.customers_cars(self) -> List<Want?> { @cars.filter(car => car?.is_order == true) }
+pub fn Model.customers_cars(self) -> List<Want?> { @cars.filter(car => car?.is_order == true) }
 
 fn Model.lacking_for(self, want: Want) -> List<Text> {
   if want.is_order {
@@ -120,16 +115,27 @@ fn Model.car_for(self, want: Want) -> Int? {
 }
 
 // The cars that have a dealer, each with its position.
-fn Model.awards(self) -> List<(Int, Want)> {
+pub fn Model.awards(self) -> List<(Int, Want)> {
   List.filled_by(@cars.size, at => Int(at)).filter_map(at => @cars[at].map(want => (at, want)))
 }
 
-fn Model.free(edit self, car: Int, words: Str) {
+pub fn Model.orders(self) -> List<Want> {
+  var orders = List<Want>()
+  for dealer, own in @plan.dealers {
+    for position, order in own.orders {
+      orders.push(Want { dealer, is_order: true, position, version: order.version })
+    }
+  }
+
+  orders
+}
+
+pub fn Model.free(edit self, car: Int, words: Str) {
   @cars[car] = none
   @events.push(Event { car, words })
 }
 
-fn Model.decline(edit self, car: Int, want: Want) {
+pub fn Model.decline(edit self, car: Int, want: Want) {
   @declines.push(Decline { car, dealer: want.dealer, version: want.version })
   @free(car, "declined by {@plan.dealers[want.dealer].name} as {want.version}")
 }
@@ -140,7 +146,7 @@ fn Model.take_one_of(edit self, choices: [(Int, Want)], why: Str) {
   @free(car, "taken from {@plan.dealers[want.dealer].name} as {want.version} {why}")
 }
 
-fn Model.set_limit(edit self, option: Str, count: u32) {
+pub fn Model.set_limit(edit self, option: Str, count: u32) {
   @plan.factory.limits[option] = count
   while @used(option, @cars) > count {
     having = @awards().filter(((_, want)) => @plan.factory.versions[want.version].has(option))
@@ -176,7 +182,7 @@ fn Model.over_limit(self, cars: [Want?]) -> List<Text> {
 }
 
 // The model after an amendment, or none if customers' cars alone would then be over a limit.
-fn Model.amended(self, order: Want, version: Str) -> Model? {
+pub fn Model.amended(self, order: Want, version: Str) -> Model? {
   var after = copy self
   after.plan.dealers[order.dealer].orders[order.position].version = version
   car = @cars.find(order) else return after
@@ -193,7 +199,7 @@ fn Model.amended(self, order: Want, version: Str) -> Model? {
   after
 }
 
-fn Model.award_all(edit self) {
+pub fn Model.award_all(edit self) {
   loop {
     possible = @open_wants().filter(want => @can_have(want))
     best = possible.min_by(want => (not want.is_order, @place_in_line(want.dealer), want.position))
@@ -302,247 +308,11 @@ fn Model.dealer_sections(self) -> List<Text> {
 }
 
 // The report's lines, with one space between columns.
-fn Model.report_lines(self) -> List<Text> {
+pub fn Model.report_lines(self) -> List<Text> {
   awarded = @cars.count(car => car is not none)
   options = @plan.factory.limits.map((option, limit) => "{option} {@used(option, @cars)} {limit}")
   ["Awarded {awarded} of {Int(@plan.factory.production).with_noun("car")}."]
     + @car_sections()
     + @dealer_sections()
     + section("Scarce options", "Option Used Limit", options)
-}
-
-fn cars_of(real: Allocation) -> List<Want?> {
-  real.list.cars.map(car => car.award.map(award => Want {
-    dealer: award.request.dealer,
-    is_order: award.request.purpose is :customer,
-    position: award.request.position,
-    version: award.version,
-  }))
-}
-
-const version_names: List<Text> = ["Base", "Eco", "Sport", "Top"]
-
-// The numbers are small, so that ties, empty lots and shortages are common.
-fn random_month(edit rng: random.Rng, period_days: month.PeriodDays) -> Month {
-  plant = factory(u32(rng.below(20)), hybrid: u32(rng.below(6)), red: u32(rng.below(6)))
-  var plan = Month { ..month_of(plant, []), period_days }
-  for at in 0..1 + rng.below(4) {
-    var dealer = dealer_named("{at}", days_out_of_stock: u16(rng.below(period_days + 1)))
-    dealer.sold = if dealer.days_out_of_stock == period_days { 0 } else { u32(rng.below(5)) }
-    dealer.in_stock = u32(rng.below(3))
-    dealer.in_transit = u32(rng.below(3))
-    for order in 0..rng.below(4) {
-      dealer.orders.push(ordered("{at}-{order}", version_names[rng.below(4)], rng.below(4) > 0))
-    }
-
-    for _ in 0..rng.below(5) {
-      dealer.choices.push(wants(u32(rng.below(5)), version_names[rng.below(4)]))
-    }
-
-    plan.dealers.push(dealer)
-  }
-
-  plan
-}
-
-test "the library agrees with the model, before and after each decline" {
-  set_time_limit(120s)
-
-  // One period is shorter than a week, and in the other, dealers fall on both sides of a week.
-  period_days: month.PeriodDays = each(3, 10)
-  var rng = random.new(1), declined = 0
-  for _ in 0..2_000 {
-    var model = Model { plan: random_month(edit rng, period_days) }
-    var real = allocate(model.plan)
-    model.award_all()
-    expect cars_of(real) == model.cars
-    expect lines_of(real) == model.report_lines()
-
-    for _ in 0..model.cars.size {
-      car = rng.below(model.cars.size)
-      want = model.cars[car] else continue
-      if want.is_order { continue }
-      real.decline(car + 1, "{want.dealer}")
-      model.decline(car, want)
-      model.award_all()
-      expect cars_of(real) == model.cars
-      expect lines_of(real) == model.report_lines()
-      declined += 1
-    }
-  }
-
-  expect declined > 2_000
-}
-
-fn Model.orders(self) -> List<Want> {
-  var orders = List<Want>()
-  for dealer, own in @plan.dealers {
-    for position, order in own.orders {
-      orders.push(Want { dealer, is_order: true, position, version: order.version })
-    }
-  }
-
-  orders
-}
-
-const no_cells = ChangeRow {
-  change: "",
-  dealer: "",
-  car: "",
-  order: "",
-  version: "",
-  option: "",
-  count: "",
-}
-
-// Why a row is refused, or none if its change was made.
-fn refusal_of(row: ChangeRow, edit real: Allocation) -> Text? {
-  row.apply_to(edit real) catch bad { return bad.reason }
-  none
-}
-
-// Makes one change in both, and leaves it to the caller to have the model award cars.
-fn make_random_change(edit rng: random.Rng, edit model: Model, edit real: Allocation) {
-  match rng.below(9) {
-    0 => {
-      (car, want) = rng.choice(model.awards().filter(((_, one)) => not one.is_order)) else return
-      real.decline(car + 1, "{want.dealer}")
-      model.decline(car, want)
-    }
-    1 => {
-      order = rng.choice(model.orders()) else return
-      edit own = model.plan.dealers[order.dealer].orders[order.position]
-      if model.cancelled.has(own.id) {
-        expect real.verify(own.id) fails :order_cancelled
-      } else if own.verified {
-        expect real.verify(own.id) fails :already_verified
-      } else {
-        real.verify(own.id)
-        own.verified = true
-      }
-    }
-    2 => {
-      order = rng.choice(model.orders()) else return
-      id = model.plan.dealers[order.dealer].orders[order.position].id
-      if model.cancelled.has(id) {
-        expect real.cancel(id) fails :order_cancelled
-        return
-      }
-
-      real.cancel(id)
-      model.cancelled.push(id)
-      if model.cars.find(order) is some(car) { model.free(car, "order {id} cancelled") }
-    }
-    3 | 4 => {
-      option = model.plan.factory.limits.keys()[rng.below(3)]
-      count = u32(rng.below(8))
-      real.set_limit(option, count)
-      model.set_limit(option, count)
-    }
-    5 | 6 => {
-      order = rng.choice(model.orders()) else return
-      id = model.plan.dealers[order.dealer].orders[order.position].id
-      version = version_names[rng.below(4)]
-      if model.cancelled.has(id) {
-        expect real.amend(id, version) fails :order_cancelled
-      } else if model.amended(order, version) is some(after) {
-        real.amend(id, version)
-        model = after
-      } else {
-        expect real.amend(id, version) fails :option_used_up(..)
-        short = model.lacking(version, model.customers_cars().filter(car => car != order))
-        expect refusal_of(ChangeRow { ..no_cells, change: "amend", order: id, version }, edit real)
-          == "its car would go over the limit for {short.join(" and ")}, even with no showroom cars"
-      }
-    }
-    else => {
-      dealer = rng.below(model.plan.dealers.size)
-      id = "{dealer}-{model.plan.dealers[dealer].orders.size}"
-      version = version_names[rng.below(4)]
-      real.add_order("{dealer}", id, version)
-      model.plan.dealers[dealer].orders.push(ordered(id, version))
-    }
-  }
-}
-
-// With a third option, there's a choice of how many lacking options a car has.
-fn month_to_change(edit rng: random.Rng) -> Month {
-  var plan = random_month(edit rng, 10)
-  plan.factory.limits["sunroof"] = u32(rng.below(6))
-  for version in ["Eco", "Sport", "Top"] {
-    if rng.below(2) == 0 { plan.factory.versions[version].push("sunroof") }
-    rng.shuffle(edit plan.factory.versions[version])  // Shortages are named in the version's order.
-  }
-
-  plan
-}
-
-test "the library agrees with the model after each change" {
-  set_time_limit(120s)
-
-  var rng = random.new(each(2, 3)), events = List<Event>()
-  for _ in 0..3_000 {
-    var model = Model { plan: month_to_change(edit rng) }
-    var real = allocate(model.plan)
-    model.award_all()
-    for _ in 0..20 {
-      make_random_change(edit rng, edit model, edit real)
-      model.award_all()
-      expect cars_of(real) == model.cars
-      expect lines_of(real) == model.report_lines()
-    }
-
-    events.append(model.events)
-  }
-
-  for words in ["declined", "for order", "cancelled", "was cut", "changed from"] {
-    expect events.count(event => event.words.contains(words)) > 300
-  }
-}
-
-test "a decline from an earlier list gives up the car that it means, or nothing" {
-  set_time_limit(120s)
-
-  var rng = random.new(4), stale = 0
-  for _ in 0..2_000 {
-    var model = Model { plan: month_to_change(edit rng) }
-    var real = allocate(model.plan)
-    model.award_all()
-    earlier = model.awards()
-    for _ in 0..10 {
-      make_random_change(edit rng, edit model, edit real)
-      model.award_all()
-    }
-
-    for (car, meant) in earlier {
-      row = ChangeRow {
-        ..no_cells,
-        change: "decline",
-        dealer: "{meant.dealer}",
-        car: "{car + 1}",
-        version: meant.version,
-      }
-
-      refusal = refusal_of(row, edit real)
-      match model.cars[car] {
-        some(now) if now.dealer == meant.dealer and not now.is_order => {
-          if now.version == meant.version {
-            expect refusal is none
-            model.decline(car, now)
-            model.award_all()
-          } else {
-            expect refusal == "the car's version is now {now.version}"
-            stale += 1
-          }
-        }
-        else => expect refusal is not none
-      }
-
-      expect cars_of(real) == model.cars
-    }
-
-    expect lines_of(real) == model.report_lines()
-  }
-
-  expect stale > 50
 }
