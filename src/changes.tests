@@ -205,6 +205,35 @@ test "a car that was cut is listed as freed, and its dealer can get it again" {
       + "taken from Brook as Sport when red was cut"
 }
 
+test "raising a limit again doesn't undo a cut" {
+  var outcome = march()
+  outcome.set_limit("hybrid", 2)
+  outcome.set_limit("hybrid", 4)
+  expect moved(march(), outcome) == ["5 Brook Base choice 2", "7 Brook Base choice 2"]
+  expect why(outcome, each(5, 7)).ends_with("taken from Ashby as Eco when hybrid was cut")
+  expect lines_of(outcome).has(each("Ashby 0 1 2.5", "Brook 1 4 14.0", "hybrid 2 4"))
+}
+
+test "a car that's kept from the showroom that declined it can go to that dealer's order" {
+  var outcome = allocate(month_of(factory(1, red: 1), [
+    dealer_named("Ashby", sold: 30, in_stock: 1, choices: [wants(1, "Sport"), wants(1, "Base")]),
+    dealer_named("Brook", sold: 30, in_stock: 5, choices: [wants(1, "Sport")]),
+  ]))
+  outcome.decline(1, "Ashby")
+  outcome.set_limit("red", 0)
+  expect lines_of(outcome)[..5] == [
+    "Awarded 0 of 1 car.",
+    "",
+    "Freed, and no dealer can take them",
+    "Car Why",
+    "1 declined by Ashby as Sport; taken from Brook as Sport when red was cut",
+  ]
+
+  before = outcome
+  outcome.add_order("Ashby", "A-1", "Base")
+  expect moved(before, outcome) == ["1 Ashby Base A-1"]
+}
+
 test "a dealer that loses a car to one order moves up the line for its own" {
   var outcome = allocate(month_of(factory(3, red: 0), [
     dealer_named("A", orders: [ordered("a", "Sport")]),
@@ -264,6 +293,23 @@ test "a waiting order that's amended is served, and no history records the amend
       + "taken from Brook as Base for order C-3"
 }
 
+test "a late or amended order is served in a version that nobody had asked for" {
+  before = allocate(month_of(factory(1, red: 0), [
+    dealer_named("Ashby", sold: 30, in_stock: 1, choices: [wants(1, "Sport")]),
+  ]))
+  expect before.list.cars.is_empty()
+
+  var late = copy before
+  late.add_order("Ashby", "A-1", "Base")
+  expect moved(before, late) == ["1 Ashby Base A-1"]
+  expect why(late, 1) == "lowest supply, 1.0 days (1 car, 30 sold in 30 days)"
+
+  var amended = copy before
+  amended.add_order("Ashby", "A-1", "Sport")
+  amended.amend("A-1", "Base")
+  expect report.to_text(amended) == report.to_text(late)
+}
+
 test "an unverified order stays unverified when it's amended" {
   var outcome = march()
   outcome.amend("C-5", "Base")
@@ -317,6 +363,18 @@ test "an amended car takes an option from a showroom, and still keeps its own nu
   expect moved(march(), outcome) == ["2 Cole Sport C-4", "4 Ashby Eco choice 2"]
   expect why(outcome, 4).ends_with("; taken from Ashby as Sport for order C-4")
   expect lines_of(outcome).has("red 2 2") and lines_of(outcome).has("hybrid 4 4")
+}
+
+test "an amended car gets an option ahead of a waiting order, whose reason then changes" {
+  var outcome = march()
+  outcome.set_limit("hybrid", 2)
+  outcome.set_limit("sunroof", 2)
+  expect lines_of(outcome).has("C-3 Cole Top no hybrid left after other orders")
+
+  before = outcome
+  outcome.amend("C-4", "Sport")
+  expect moved(before, outcome) == ["2 Cole Sport C-4", "4 Ashby Eco choice 2"]
+  expect lines_of(outcome).has("C-3 Cole Top no red left after other orders")
 }
 
 test "an amendment isn't a decline, so the dealer's showroom may get the old version" {

@@ -205,6 +205,21 @@ test "a file of changes that's missing, repeated or misshapen prints no list" wi
   })
 }
 
+test "a byte-order mark, CR LF and empty rows don't change a file of declines" with scenarios {
+  with_demo(() => {
+    write_file("declines.csv", "\u{feff}car,dealer\r\n\r\n,\r\n4,Ashby\r\n")
+    expect run_command("march.json --declines declines.csv")
+      == CommandResult { stdout: march_report }
+  })
+}
+
+test "an id with a line break is accepted, and --csv keeps it" with scenarios {
+  with_demo(() => {
+    rows = csv.rows(run_changes("order,Cole,,\"C\n6\",Base,,", "--csv").stdout, ',')
+    expect rows[10][..4] == ["10", "Cole", "Base", "order C\n6"]
+  })
+}
+
 // Declines
 
 test "a refused decline is named, and no list is printed" with scenarios {
@@ -282,6 +297,21 @@ test "changes are made after the declines, whichever is named first" with scenar
   })
 }
 
+test "a file of declines can change which car a late order gets" with scenarios {
+  with_demo(() => {
+    order = "order,Cole,,C-6,Eco,,"
+    alone = csv.rows(run_changes(order, "--csv").stdout, ',')
+    expect alone[7][..4] == ["7", "Cole", "Eco", "order C-6"]
+    expect alone[7][4].ends_with("taken from Ashby as Eco for order C-6")
+
+    write_file("declines.csv", "car,dealer\n5,Ashby\n")
+    beside = csv.rows(run_changes(order, "--csv --declines declines.csv").stdout, ',')
+    expect beside[10][..4] == ["10", "Cole", "Eco", "order C-6"]
+    expect beside[10][4].ends_with("taken from Brook as Base for order C-6")
+    expect beside[7][..3] == ["7", "Ashby", "Eco"]
+  })
+}
+
 const bad_count = "count must be a whole number from 0 to 4294967295"
 
 test "a refused change is named, with the reason, and no list is printed" with scenarios {
@@ -344,5 +374,13 @@ test "a refused amendment names each option that's short, and no other" with sce
     row = "amend,,,C-4,{version},,"
     reason = "its car would go over the limit for {short}, even with no showroom cars"
     expect run_changes("{earlier}\n{row}") == refused_change(2, row, reason)
+  })
+}
+
+test "an order can't switch back once another has taken its option" with scenarios {
+  with_demo(() => {
+    reason = "its car would go over the limit for sunroof, even with no showroom cars"
+    expect run_changes("amend,,,B-17,Eco,,\namend,,,B-17,Top,,")
+      == refused_change(2, "amend,,,B-17,Top,,", reason)
   })
 }
