@@ -1,10 +1,8 @@
 #!/usr/bin/env python3
 """Checks that the built program's time follows the size of a month, however long one list is."""
-import json
-import os
 import random
-import resource
-import subprocess
+
+from program import run, write_month
 
 ENTRIES, DEALERS, RED = 40_000, 2_000, 5_000
 FACTORY = {
@@ -14,11 +12,6 @@ FACTORY = {
 }
 
 
-def cpu_seconds():
-    usage = resource.getrusage(resource.RUSAGE_CHILDREN)
-    return usage.ru_utime + usage.ru_stime
-
-
 def allocate(field, entries, dealer_count):
     """Deals the entries out to the dealers, and returns the cars awarded and the time taken."""
     figures = {"sold": 10, "days_out_of_stock": 0, "in_stock": 0, "in_transit": 0}
@@ -26,11 +19,9 @@ def allocate(field, entries, dealer_count):
         {"name": f"Dealer {n}", **figures, field: entries[n::dealer_count]}
         for n in range(dealer_count)
     ]
-    with open("month.json", "w") as file:
-        json.dump({"factory": FACTORY, "period_days": 30, "dealers": dealers}, file)
-    start = cpu_seconds()
-    output = subprocess.check_output([os.environ["PROGRAM"], "month.json", "--csv"])
-    return len(output.splitlines()) - 1, cpu_seconds() - start
+    write_month({"factory": FACTORY, "period_days": 30, "dealers": dealers})
+    outcome = run("--csv")
+    return len(outcome.cars()), outcome.seconds
 
 
 def check(title, field, entries, cars):

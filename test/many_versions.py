@@ -1,12 +1,9 @@
 #!/usr/bin/env python3
 """Checks that changes take about as long when the factory has many versions as when it has few."""
-import csv
 import hashlib
-import json
-import os
 import random
-import resource
-import subprocess
+
+from program import run, write_month
 
 
 def option_names(count):
@@ -42,33 +39,22 @@ def every_mix(option_count, hybrids, dealer_count=3_000):
     return {"factory": factory, "period_days": 30, "dealers": dealers}
 
 
-def cpu_seconds():
-    usage = resource.getrusage(resource.RUSAGE_CHILDREN)
-    return usage.ru_utime + usage.ru_stime
+def limit_row(option, count):
+    return {"change": "limit", "option": option, "count": count}
 
 
-def write_month(month):
-    with open("month.json", "w") as file:
-        file.write(json.dumps(month))
+def check_limits(hybrids, changes, right_hash):
+    write_month(every_mix(5, hybrids))
+    few = run(changes=changes)
+    write_month(every_mix(15, hybrids))
+    many = run(changes=changes)
 
+    report_hash = hashlib.sha256(many.output).hexdigest()[:16]
+    assert report_hash == right_hash, f"the list has changed: its hash is {report_hash}"
 
-def run(month, changes):
-    """Returns a hash of the report, and the time taken."""
-    write_month(month)
-    with open("changes.csv", "w") as file:
-        file.write("\n".join(["change,dealer,car,order,version,option,count", *changes]))
-    start = cpu_seconds()
-    command = [os.environ["PROGRAM"], "month.json", "--changes", "changes.csv"]
-    return hashlib.sha256(subprocess.check_output(command)).hexdigest()[:16], cpu_seconds() - start
-
-
-def check_limits(hybrids, changes, right_report):
     # Comparing two runs makes this independent of the machine's speed.
-    _, few_time = run(every_mix(5, hybrids), changes)
-    report, many_time = run(every_mix(15, hybrids), changes)
-    assert report == right_report, f"the list has changed: its hash is {report}"
-    assert many_time < 3 * few_time + 0.5, (
-        f"{many_time:.1f} s with 32,768 versions, but {few_time:.1f} s with 32"
+    assert many.seconds < 3 * few.seconds + 0.5, (
+        f"{many.seconds:.1f} s with 32,768 versions, but {few.seconds:.1f} s with 32"
     )
 
 
@@ -83,18 +69,24 @@ def changes_of_each_kind(month, rng):
     ids = [order["id"] for order in picked]
 
     write_month(month)
-    command = [os.environ["PROGRAM"], "month.json", "--csv"]
-    cars = csv.DictReader(subprocess.check_output(command, text=True).splitlines())
+    cars = run("--csv").cars()
     declined = rng.sample([car for car in cars if car["For"].startswith("choice")], 500)
     buyers = [dealer["name"] for dealer in rng.choices(dealers, k=500)]
     return {
-        "decline": [f"decline,{car['Dealer']},{car['Car']},,,," for car in declined],
-        "order": [f"order,{name},,{n},{rng.choice(versions)},," for n, name in enumerate(buyers)],
-        "verify": [f"verify,,,{id},,," for id in ids[500:]],
-        "cancel": [f"cancel,,,{id},,," for id in ids[:500]],
-        "amend": [f"amend,,,{id},{rng.choice(versions)},," for id in ids[:500]],
+        "decline": [
+            {"change": "decline", "dealer": car["Dealer"], "car": car["Car"]} for car in declined
+        ],
+        "order": [
+            {"change": "order", "dealer": name, "order": n, "version": rng.choice(versions)}
+            for n, name in enumerate(buyers)
+        ],
+        "verify": [{"change": "verify", "order": id} for id in ids[500:]],
+        "cancel": [{"change": "cancel", "order": id} for id in ids[:500]],
+        "amend": [
+            {"change": "amend", "order": id, "version": rng.choice(versions)} for id in ids[:500]
+        ],
         "limit": [
-            f"limit,,,,,{option},{limit - rng.randrange(limit // 3)}"
+            limit_row(option, limit - rng.randrange(limit // 3))
             for option, limit in rng.choices(limits, k=500)
         ],
     }
@@ -110,22 +102,25 @@ def check_unwanted_versions():
     factory = month["factory"]
     factory["limits"]["gold"] = 0
     unwanted = {f"Gold {n}": rng.sample(option_names(5), 2) + ["gold"] for n in range(100_000)}
-    padded = {**month, "factory": {**factory, "versions": {**unwanted, **factory["versions"]}}}
+    versions = {**unwanted, **factory["versions"]}
+    padded_month = {**month, "factory": {**factory, "versions": versions}}
 
-    _, reading_time = run(padded, [])
+    write_month(month)
+    plain_runs = {kind: run(changes=rows) for kind, rows in changes.items()}
+    write_month(padded_month)
+    reading = run(changes=[])
     slow = []
     for kind, rows in changes.items():
-        report, plain_time = run(month, rows)
-        padded_report, padded_time = run(padded, rows)
-        assert padded_report == report, f"{kind}: unwanted versions changed the list"
-        if padded_time > 2 * (reading_time + plain_time) + 0.5:
-            slow.append(f"{kind} took {padded_time:.1f} s, and {plain_time:.2f} s without them")
+        plain, padded = plain_runs[kind], run(changes=rows)
+        assert padded.output == plain.output, f"{kind}: unwanted versions changed the list"
+        if padded.seconds > 2 * (reading.seconds + plain.seconds) + 0.5:
+            slow.append(f"{kind} took {padded.seconds:.1f} s, and {plain.seconds:.2f} s without")
     assert not slow, f"with unwanted versions, {'; '.join(slow)}"
 
 
 check_unwanted_versions()
 
 # A late supplier delivers, and then five parts each stop and come back.
-check_limits(0, ["limit,,,,,hybrid,40000"], "b2bf4bfbe1a7a67b")
-stops = [f"limit,,,,,{option},{count}" for option in option_names(5) for count in (0, 40_000)]
+check_limits(0, [limit_row("hybrid", 40_000)], "b2bf4bfbe1a7a67b")
+stops = [limit_row(option, count) for option in option_names(5) for count in (0, 40_000)]
 check_limits(40_000, stops, "2d7ef2f8a0d252e7")

@@ -1,13 +1,10 @@
 #!/usr/bin/env python3
 """Runs the built program on a national month, and checks the printed list against the input."""
 import copy
-import csv
-import json
-import os
 import random
-import resource
-import subprocess
 from collections import Counter
+
+from program import run, write_month
 
 DEALERS, PRODUCTION, DECLINES, CHANGES, AMENDMENTS = 3_000, 100_000, 2_000, 1_000, 200
 
@@ -35,19 +32,14 @@ def random_dealer(n):
     }
 
 
-dealers = {dealer["name"]: dealer for dealer in map(random_dealer, range(DEALERS))}
-
-
-def build_list(*arguments):
-    output = subprocess.check_output([os.environ["PROGRAM"], "month.json", "--csv", *arguments])
-    return list(csv.DictReader(output.decode().splitlines()))
+original_dealers = {dealer["name"]: dealer for dealer in map(random_dealer, range(DEALERS))}
 
 
 def options_used(cars):
     return Counter(option for car in cars for option in versions[car["Version"]])
 
 
-def check_rules(cars, limits, dealers=dealers):
+def check_rules(cars, limits, dealers):
     assert len({car["Car"] for car in cars}) == len(cars) <= PRODUCTION
     assert all(used <= limits[option] for option, used in options_used(cars).items())
 
@@ -64,27 +56,9 @@ def check_rules(cars, limits, dealers=dealers):
     assert not awarded, "nobody asked for these"
 
 
-def cpu_seconds():
-    usage = resource.getrusage(resource.RUSAGE_CHILDREN)
-    return usage.ru_utime + usage.ru_stime
-
-
-def timed_list(*arguments):
-    start = cpu_seconds()
-    return build_list(*arguments), cpu_seconds() - start
-
-
-def timed_changes(rows):
-    with open("changes.csv", "w", encoding="utf-8", newline="") as file:
-        writer = csv.DictWriter(file, "change,dealer,car,order,version,option,count".split(","))
-        writer.writeheader()
-        writer.writerows(rows)
-    return timed_list("--changes", "changes.csv")
-
-
 def check_changes(before, limits):
     """Makes changes of every kind, with some deep cuts, and checks the list against the result."""
-    changed, new_limits = copy.deepcopy(dealers), dict(limits)
+    changed, new_limits = copy.deepcopy(original_dealers), dict(limits)
     orders = [order for dealer in changed.values() for order in dealer["orders"]]
     rng.shuffle(orders)
     unverified = [order for order in orders if not order["verified"]]
@@ -114,8 +88,9 @@ def check_changes(before, limits):
             row.update(order=order["id"])
         rows.append(row)
 
-    _, plain_time = timed_list()
-    after, changes_time = timed_changes(rows)
+    plain = run("--csv")
+    busy = run("--csv", changes=rows)
+    after = busy.cars()
     check_rules(after, new_limits, changed)
 
     # A car whose award isn't as it was has a history that says why.
@@ -125,12 +100,12 @@ def check_changes(before, limits):
             assert any(words in car["Why"] for words in ["declined by", "taken from", "cancelled"])
 
     # Comparing two runs makes this independent of the machine's speed.
-    assert changes_time < 500 * plain_time, f"{changes_time:.1f} s, against {plain_time:.2f} s"
+    assert busy.seconds < 500 * plain.seconds, f"{busy.seconds:.1f} s, vs. {plain.seconds:.2f} s"
 
 
 def check_amendments(before, limits):
     """Switches many orders' versions, and times that against late orders for the same versions."""
-    changed = copy.deepcopy(dealers)
+    changed = copy.deepcopy(original_dealers)
     orders = [(name, order) for name, dealer in changed.items() for order in dealer["orders"]]
 
     # Only showrooms can use up these versions' options, so no amendment is refused.
@@ -148,7 +123,8 @@ def check_amendments(before, limits):
         amendments.append({**row, "change": "amend"})
         late_orders.append({**row, "change": "order", "dealer": name, "order": f"{order['id']}+"})
 
-    after, amend_time = timed_changes(amendments)
+    amended = run("--csv", changes=amendments)
+    after = amended.cars()
     check_rules(after, limits, changed)
 
     # Every customer has the same car, and only an amended one has a new version or explanation.
@@ -161,23 +137,21 @@ def check_amendments(before, limits):
                 why += f"; {car['For']} changed from {car['Version']} to {version}"
             assert by_number[car["Car"]] == {**car, "Version": version, "Why": why}
 
-    _, order_time = timed_changes(late_orders)
-    assert amend_time < 3 * order_time, f"{amend_time:.1f} s, against {order_time:.1f} s"
+    late = run("--csv", changes=late_orders)
+    assert amended.seconds < 3 * late.seconds, f"{amended.seconds:.1f} s, vs. {late.seconds:.1f} s"
 
 
 def check_month(limits):
     factory = {"production": PRODUCTION, "limits": limits, "versions": versions}
-    with open("month.json", "w") as file:
-        json.dump({"factory": factory, "period_days": 60, "dealers": list(dealers.values())}, file)
-    before = build_list()
-    check_rules(before, limits)
+    write_month({"factory": factory, "period_days": 60, "dealers": list(original_dealers.values())})
+    before = run("--csv").cars()
+    check_rules(before, limits, original_dealers)
 
     showroom = [car for car in before if car["For"].startswith("choice")]
     declined = {car["Car"]: car["Dealer"] for car in rng.sample(showroom, DECLINES)}
-    with open("declines.csv", "w", encoding="utf-8", newline="") as file:
-        csv.writer(file).writerows([("car", "dealer"), *declined.items()])
-    after = build_list("--declines", "declines.csv")
-    check_rules(after, limits)
+    rows = [{"car": car, "dealer": dealer} for car, dealer in declined.items()]
+    after = run("--csv", declines=rows).cars()
+    check_rules(after, limits, original_dealers)
 
     by_number = {car["Car"]: car for car in after}
     assert all(by_number[car["Car"]] == car for car in before if car["Car"] not in declined)
