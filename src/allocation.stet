@@ -14,9 +14,8 @@ pub type Allocation {
   pub readonly dealers: List<Dealer>,
   pub readonly standings: List<Standing>,  // one for each dealer, counting its awards
   pub readonly list: BuildList,
-  pub readonly used_up_by_orders: List<Text> = [],  // the options that no showroom could have
   withdrawn: Set<Request> = Set(),  // cancelled orders, and choices of a declined version
-  wanted: Set<Text>,  // each version that an order or a choice has ever named
+  wanted: Set<Text>,                // each version that an order or a choice has ever named
 }
   // Nobody gets more cars than it asked for, or a version that it didn't ask for.
   claim every request: Request {
@@ -51,11 +50,8 @@ pub type Allocation {
       and @standings[at].cars
         == dealer.in_stock + dealer.in_transit + @list.cars.count(car => goes_to(car, at))
   }
-  // These only hold once the orders are filled. `allocate` makes them true, and they stay true.
-  claim every pub method {
-    (@puts_orders_first() or not (old self).puts_orders_first())
-      and (@knows_what_orders_used() or not (old self).knows_what_orders_used())
-  }
+  // This only holds once the orders are filled. `allocate` makes it true, and it stays true.
+  claim every pub method { @puts_orders_first() or not (old self).puts_orders_first() }
 
 // Why a decline or another change can't be made. In a string, it also names what it holds.
 pub table Refusal              | message: Str {
@@ -105,9 +101,7 @@ pub fn allocate(plan: Month) -> Allocation {
     identical(result.list.factory, plan.factory) and result.dealers == plan.dealers
   }
 
-  claim if succeeds {
-    result.puts_orders_first() and result.knows_what_orders_used()
-  }
+  claim if succeeds { result.puts_orders_first() }
 
   // Nothing starts out closed or declined, and it stops only when no request can be awarded a car.
   claim if succeeds {
@@ -141,7 +135,6 @@ fn Allocation.settle(edit self) {
 
   @share(:customer)
   proof orders_were_served(self)
-  @used_up_by_orders = @list.used_up_options(:customer)
   @share(:showroom)
 }
 
@@ -236,16 +229,14 @@ pub fn Allocation.why_waiting(self, dealer: Size, position: Size) -> Wait? {
 
   claim (result == :cancelled) == @withdrawn.has(Request { dealer, purpose: :customer, position })
 
-  // Both conditions hold of every allocation that a caller can have.
-  claim if @puts_orders_first() and @knows_what_orders_used() and result is some(wait) {
+  // Every allocation that a caller can have puts orders first.
+  claim if @puts_orders_first() and result is some(wait) {
     wait is :cancelled or is_real_reason(@list, @dealers[dealer].orders[position], wait)
   }
 
   // Other orders are blamed only if this one would have had a car without them.
-  claim if @puts_orders_first() and @knows_what_orders_used() {
-    if result is some(:orders_took_option(_) | :orders_took_production) {
-      could_be_built_alone(@list.factory, @dealers[dealer].orders[position].version)
-    }
+  claim if result is some(:orders_took_option(_) | :orders_took_production) {
+    could_be_built_alone(@list.factory, @dealers[dealer].orders[position].version)
   }
 
   request = Request { dealer, purpose: :customer, position }
@@ -258,7 +249,7 @@ pub fn Allocation.why_waiting(self, dealer: Size, position: Size) -> Wait? {
     return :option_unavailable(option)
   }
 
-  match options.first_where(one => @used_up_by_orders.has(one)) {
+  match @list.shortage(order.version, :customer) {
     some(option) => :orders_took_option(option)
     none if @list.factory.production == 0 => :no_production
     none => :orders_took_production
@@ -272,7 +263,7 @@ data Bookmark { position: Size = 0, shortages: List<Text> = [] }
 fn Allocation.share(edit self, purpose: Purpose) {
   claim every request: Request { request.purpose != purpose or not @can_award(request) }
   claim @only_serves(old self)
-  claim if purpose is :showroom { @only_adds_to(old self) and @keeps_orders_of(old self) }
+  claim if purpose is :showroom { @only_adds_to(old self) }
 
   // Once options rule out every wanted version, there's no need to read each dealer's list.
   if not @can_build_any_wanted(purpose) { return }
@@ -373,9 +364,7 @@ fn Allocation.give(edit self, award: Award, edit showrooms: Showrooms?) -> List<
     }
   }
 
-  claim if award.request.purpose is :showroom {
-    @only_adds_to(old self) and @keeps_orders_of(old self)
-  }
+  claim if award.request.purpose is :showroom { @only_adds_to(old self) }
 
   losers = if award.request.purpose is :customer { @make_room(award, edit showrooms) } else { [] }
   at = @list.free_car_for(award.request.dealer, award.request.purpose) else panic("a car is free")

@@ -150,19 +150,6 @@ pub spec fn Allocation.puts_orders_first(self) -> Bool {
   }
 }
 
-// Whether `used_up_by_orders` has exactly the options that customers' cars alone use up.
-pub spec fn Allocation.knows_what_orders_used(self) -> Bool {
-  every option, limit in @list.factory.limits {
-    @used_up_by_orders.has(option) == (@list.used_by_orders(option) >= limit)
-  }
-}
-
-spec fn Allocation.keeps_orders_of(self, before: Allocation) -> Bool {
-  @used_up_by_orders == before.used_up_by_orders and every option, _ in @list.factory.limits {
-    @list.used_by_orders(option) == before.list.used_by_orders(option)
-  }
-}
-
 // Whether this is what stands in an order's way, and would even with every showroom car removed.
 // Other orders are only blamed if they took something.
 spec fn is_real_reason(list: BuildList, order: Order, wait: Wait) -> Bool {
@@ -205,10 +192,13 @@ spec fn Allocation.keeps_plan_of(self, before: Allocation) -> Bool {
 }
 
 // What any run of showroom awards preserves. They change no earlier award, decline or selling rate,
-// never make room for another award, and never put a showroom ahead of an order.
+// nor what orders use. They never make room for another award, or put a showroom ahead of an order.
 spec fn Allocation.only_adds_to(self, before: Allocation) -> Bool {
   @keeps_plan_of(before)
     and (every at, car in before.list.cars { car.award is none or @list.cars[at] == car })
+    and (every option, _ in @list.factory.limits {
+      @list.used_by_orders(option) == before.list.used_by_orders(option)
+    })
     and (every request: Request { before.can_award(request) or not @can_award(request) })
     and (@puts_orders_first() or not before.puts_orders_first())
 }
@@ -254,9 +244,7 @@ spec fn Allocation.only_serves(self, before: Allocation) -> Bool {
 
 // Whether the list is as it has to be after any change.
 spec fn Allocation.is_settled(self) -> Bool {
-  @puts_orders_first()
-    and @knows_what_orders_used()
-    and every request: Request { not @can_award(request) }
+  @puts_orders_first() and every request: Request { not @can_award(request) }
 }
 
 // Whether an order could have a car but for the showrooms, and taking this one gives it something
