@@ -2,8 +2,8 @@
 part allocation_terms, changes
 
 import ./build_list {
-  Award, BuildList, Car, Cause, Loss, Purpose, Request, fills, goes_to, has_option, is_for_customer,
-  is_for_showroom, needs_option,
+  Award, BuildList, Car, Cause, Purpose, Request, declines_of, fills, goes_to, has_option,
+  is_for_customer, is_for_showroom, loss_of, needs_option,
 }
 import ./line { Line }
 import ./month { Dealer, Factory, Month, Order }
@@ -105,7 +105,7 @@ pub fn allocate(plan: Month) -> Allocation {
 
   // Nothing starts out closed or declined, and it stops only when no request can be awarded a car.
   claim if succeeds {
-    result.withdrawn.is_empty() and every car in result.list.cars { car.declined.is_empty() }
+    result.withdrawn.is_empty() and every car in result.list.cars { declines_of(car).is_empty() }
   }
 
   claim if succeeds {
@@ -163,7 +163,8 @@ pub fn Allocation.decline(edit self, car_number: Int, dealer_name: Str, version:
   // The car remembers the decline, and is left over only if no showroom can take it.
   claim if succeeds {
     (old @list.cars)[car_number - 1].award is some(award)
-      and @list.cars[car_number - 1].declined == (old @list.cars)[car_number - 1].declined + [award]
+      and declines_of(@list.cars[car_number - 1])
+        == declines_of((old @list.cars)[car_number - 1]) + [loss_of(award, :declined)]
   }
 
   claim if succeeds {
@@ -182,9 +183,9 @@ pub fn Allocation.decline(edit self, car_number: Int, dealer_name: Str, version:
   claim every at, car in @list.cars {
     at == car_number - 1
       or if (old @list.cars).get(at) is some(before) {
-        car.declined == before.declined
+        declines_of(car) == declines_of(before)
       } else {
-        car.declined.is_empty()
+        declines_of(car).is_empty()
       }
   }
 

@@ -152,9 +152,12 @@ test "a car that's offered again is explained by how things stand then" {
     dealer_named("B", in_stock: 1, choices: [wants(2, "Eco"), wants(1, "Top"), wants(9, "Base")]),
   ]))
   expect allocation.summary() == "A Sport, B Eco, B Base"
+  expect allocation.list.cars[0].award?.standing.cars == 0
   allocation.decline(1, "A")
   expect allocation.list.cars[0].award is some(award)
     and award.standing.cars == 3
     and award.shortages == ["hybrid"]
-  expect allocation.list.cars[0].declined.map(earlier => earlier.standing.cars) == [0]
+  expect allocation.list.cars[0].history.map(
+    loss => (loss.request.dealer, loss.version, loss.cause)
+  ) == [(0, "Sport", :declined)]
 }

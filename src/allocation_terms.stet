@@ -179,8 +179,8 @@ spec fn Allocation.keeps_records_of(self, before: Allocation) -> Bool {
   @standings.size == before.standings.size
     and (every at, standing in before.standings { has_same_rate(@standings[at], standing) })
     and @list.cars.size >= before.list.cars.size
-    and (every at, car in before.list.cars { @list.cars[at].declined == car.declined })
-    and (every at, car in @list.cars { at < before.list.cars.size or car.declined.is_empty() })
+    and (every at, car in before.list.cars { declines_of(@list.cars[at]) == declines_of(car) })
+    and (every at, car in @list.cars { at < before.list.cars.size or declines_of(car).is_empty() })
 }
 
 // Whether the factory, and what each dealer has asked for, are as they were.
@@ -229,9 +229,7 @@ spec fn is_amended(before: [Dealer], after: [Dealer], order: Request, version: S
 spec fn was_switched(before: Car, after: Car, version: Str) -> Bool {
   before.award is some(award)
     and after.award == Award { ..award, version }
-    and after.history
-      == before.history
-        + [Loss { request: award.request, version: award.version, cause: :amended(version) }]
+    and after.history == before.history + [loss_of(award, :amended(version))]
 }
 
 // What any run of awards preserves, including those that make room for themselves.

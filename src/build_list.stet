@@ -16,26 +16,22 @@ pub data Award {
   shortages: List<Text> = [],  // used-up options that ruled out what the dealer listed higher
 }
 
-// Why a car's award ended.
+// What happened to an awarded car. An amended car stays with its order, and any other is taken
+// back.
 pub type Cause =
   | declined
   | cancelled       // the order that it filled was cancelled
   | order(Request)  // this order lacked room
   | cut(Text)       // this option's limit was cut
-  | amended(Text)   // its order switched to this version, and kept the car
+  | amended(Text)   // its order switched to this version
 
-// An award that a car once had, and why it ended.
+// One event in a car's history, with the request that the car filled and its version until then.
 pub data Loss { request: Request, version: Text, cause: Cause }
 
 // A place in the month's production. It takes the version of whoever is awarded it.
 pub data Car {
-  award: Award?,               // none if it was taken back, and nobody has taken it since
-  declined: List<Award> = [],  // the awards that were declined, oldest first
-  history: List<Loss> = [],    // each decline, taking back or amendment, oldest first
-}
-
-pub fn Car.was_declined_by(self, dealer: Size) -> Bool {
-  @declined.any(award => award.request.dealer == dealer)
+  award: Award?,             // none if it was taken back, and nobody has taken it since
+  history: List<Loss> = [],  // each decline, taking back or amendment, oldest first
 }
 
 // How many more cars may have an option.
@@ -47,10 +43,14 @@ data Left {
 pub type BuildList {
   pub readonly factory: Factory,
   pub readonly cars: List<Car> = [],
+
+  // The rest follows from the cars, and is kept so that no award has to search them or their
+  // histories. The claims below say how.
   options_left: Map<Text, Left>,
   customers_cars: Size = 0,
   awarded: Map<Request, Size> = Map(),
   returned: Deque<Size> = Deque(),  // the positions of the free cars, longest waiting first
+  declined_cars: Set<(Size, Size)> = Set(),  // each a dealer and a car's position
 }
   claim @cars.size <= @factory.production
   claim every option, limit in @factory.limits {
@@ -59,7 +59,7 @@ pub type BuildList {
   // No car is awarded to the showroom of a dealer that has declined it.
   claim every car in @cars {
     if car.award is some(award) and award.request.purpose is :showroom {
-      every earlier in car.declined { earlier.request.dealer != award.request.dealer }
+      not was_declined_by(car, award.request.dealer)
     }
   }
   claim @factory.limits_every_option()
@@ -82,6 +82,11 @@ pub type BuildList {
   claim every at in @returned { at < @cars.size and @cars[at].award is none }
   claim every at, car in @cars { car.award is not none or @returned.items().has(at) }
   claim every at: Size { @returned.items().count_of(at) <= 1 }
+  claim every dealer: Size {
+    every at: Size {
+      @declined_cars.has((dealer, at)) == (at < @cars.size and was_declined_by(@cars[at], dealer))
+    }
+  }
 
 pub spec fn BuildList.award_count(self) -> Int { @cars.count(car => car.award is not none) }
 
@@ -139,11 +144,11 @@ pub spec fn BuildList.has_free_car_for(self, dealer: Int, purpose: Purpose) -> B
   @cars.size < @factory.production or any car in @cars { is_free_for(car, dealer, purpose) }
 }
 
-// Whether any car's record shows that this dealer declined this version.
+// Whether any car's history shows that this dealer declined this version.
 pub spec fn BuildList.has_decline(self, dealer: Int, version: Str) -> Bool {
   opaque
   any car in @cars {
-    any earlier in car.declined {
+    any earlier in declines_of(car) {
       earlier.request.dealer == dealer and earlier.version == version
     }
   }
@@ -190,9 +195,19 @@ pub spec fn BuildList.adds_decline_to(self, before: BuildList, award: Award) -> 
   }
 }
 
+pub spec fn declines_of(car: Car) -> [Loss] { car.history.filter(loss => loss.cause is :declined) }
+
+spec fn was_declined_by(car: Car, dealer: Int) -> Bool {
+  any earlier in declines_of(car) { earlier.request.dealer == dealer }
+}
+
+// The event that this cause adds to the history of a car with this award.
+pub spec fn loss_of(award: Award, cause: Cause) -> Loss {
+  Loss { request: award.request, version: award.version, cause }
+}
+
 pub spec fn is_free_for(car: Car, dealer: Int, purpose: Purpose) -> Bool {
-  car.award is none
-    and (purpose is :customer or every earlier in car.declined { earlier.request.dealer != dealer })
+  car.award is none and (purpose is :customer or not was_declined_by(car, dealer))
 }
 
 pub spec fn is_for_customer(car: Car) -> Bool {
@@ -347,7 +362,7 @@ pub fn BuildList.free_car_for(self, dealer: Size, purpose: Purpose = :showroom) 
       not is_free_for(@cars[earlier], dealer, purpose)
     }
 
-    if purpose is :customer or not @cars[at].was_declined_by(dealer) { return at }
+    if purpose is :customer or not @declined_cars.has((dealer, at)) { return at }
   }
 
   if @cars.size < @factory.production { @cars.size } else { none }
@@ -365,9 +380,8 @@ pub fn BuildList.assign(edit self, at: Size, take award: Award) {
   claim every other, car in old @cars { other == at or @cars[other] == car }
   claim @has_totals_of(old self, old award)
 
-  claim every other, car in old @cars { @cars[other].declined == car.declined }
   claim every other, car in old @cars { @cars[other].history == car.history }
-  claim at < old @cars.size or @cars[at].declined.is_empty()
+  claim at < old @cars.size or @cars[at].history.is_empty()
   claim @has_declines_of(old self)
 
   // An award never makes room for another.
@@ -423,11 +437,7 @@ pub fn BuildList.take_back(edit self, at: Size, take cause: Cause) {
   claim identical(@factory, old @factory)
   claim @cars.size == old @cars.size and @cars[at].award is none
   claim (old @cars)[at].award is some(award)
-    and @cars[at].declined
-      == (old @cars)[at].declined + if old cause is :declined { [award] } else { [] }
-    and @cars[at].history
-      == (old @cars)[at].history
-        + [Loss { request: award.request, version: award.version, cause: old cause }]
+    and @cars[at].history == (old @cars)[at].history + [loss_of(award, old cause)]
   claim every other, car in old @cars { other == at or @cars[other] == car }
   claim (old @cars)[at].award is some(award) and (old self).has_totals_of(self, award)
   claim if old cause is :declined {
@@ -461,7 +471,7 @@ pub fn BuildList.take_back(edit self, at: Size, take cause: Cause) {
 
   if is_order { @customers_cars -= 1 }
   @awarded[award.request] -= 1
-  if cause is :declined { @cars[at].declined.push(award) }
+  if cause is :declined { @declined_cars.add((award.request.dealer, at)) }
   @cars[at].history.push(Loss { request: award.request, version: award.version, cause })
   @returned.push_back(at)
 }

@@ -364,9 +364,7 @@ fn Allocation.take_back(edit self, at: Size, take cause: Cause) -> Size {
   claim every other, car in old @list.cars { other == at or @list.cars[other] == car }
   claim @list.cars[at].award is none
     and (old @list.cars)[at].award is some(award)
-    and @list.cars[at].history
-      == (old @list.cars)[at].history
-        + [Loss { request: award.request, version: award.version, cause: old cause }]
+    and @list.cars[at].history == (old @list.cars)[at].history + [loss_of(award, old cause)]
   claim (old @list.cars)[at].award is some(award)
     and (old @list).has_totals_of(@list, award)
     and result == award.request.dealer
