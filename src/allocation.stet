@@ -145,6 +145,7 @@ pub fn Allocation.decline(edit self, car_number: Int, dealer_name: Str, version:
   claim never panics
   claim terminates
   claim never uses BuildList.assign except [Allocation.give]
+  claim never uses BuildList.take_back except [Allocation.take_back]
   claim if fails { identical(self, old self) }
   claim identical(@list.factory, old @list.factory) and @dealers == old @dealers
   claim every at, standing in old @standings { has_same_rate(@standings[at], standing) }
@@ -196,25 +197,11 @@ pub fn Allocation.decline(edit self, car_number: Int, dealer_name: Str, version:
 
   if not 1 <= car_number <= @list.cars.size { fail Refusal.no_such_car }
   award = @list.cars[car_number - 1].award else fail Refusal.not_theirs
-  dealer = award.request.dealer
-  if @dealers[dealer].name != dealer_name { fail Refusal.not_theirs }
+  if @dealers[award.request.dealer].name != dealer_name { fail Refusal.not_theirs }
   if award.request.purpose is :customer { fail Refusal.customers_car }
   if version is some(meant) and meant != award.version { fail Refusal.other_version(award.version) }
 
-  for position, choice in @dealers[dealer].choices {
-    invariant every request: Request {
-      @withdrawn.has(request)
-        == ((old @withdrawn).has(request)
-          or (is_choice_of_same(@dealers, request, award) and request.position < position))
-    }
-
-    if choice.version == award.version {
-      @withdrawn.add(Request { dealer, purpose: :showroom, position })
-    }
-  }
-
-  @list.take_back(car_number - 1, :declined)
-  @standings[dealer].cars -= 1
+  _ = @take_back(car_number - 1, :declined)
   proof stays_crowded_out(old @list, @list)
 
   // An order that's still waiting didn't fit before any showroom had a car, so it won't fit now.

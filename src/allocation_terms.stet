@@ -174,10 +174,14 @@ spec fn could_be_built_alone(factory: Factory, version: Str) -> Bool {
   }
 }
 
-// Whether the month's figures, and the record of declines, are as they were.
-spec fn Allocation.keeps_records_of(self, before: Allocation) -> Bool {
+spec fn Allocation.keeps_rates_of(self, before: Allocation) -> Bool {
   @standings.size == before.standings.size
-    and (every at, standing in before.standings { has_same_rate(@standings[at], standing) })
+    and every at, standing in before.standings { has_same_rate(@standings[at], standing) }
+}
+
+// Whether the selling rates, and the record of declines, are as they were.
+spec fn Allocation.keeps_records_of(self, before: Allocation) -> Bool {
+  @keeps_rates_of(before)
     and @list.cars.size >= before.list.cars.size
     and (every at, car in before.list.cars { declines_of(@list.cars[at]) == declines_of(car) })
     and (every at, car in @list.cars { at < before.list.cars.size or declines_of(car).is_empty() })
@@ -263,7 +267,7 @@ spec fn Allocation.is_in_way_of(self, car: Car, order: Request) -> Bool {
 
 spec fn Allocation.may_take_back(self, car: Car, cause: Cause) -> Bool {
   match cause {
-    :declined => false
+    :declined => is_for_showroom(car)
     :cancelled | :amended(_) => is_for_customer(car)
     :order(request) => @is_in_way_of(car, request)
     :cut(option) => has_option(@list.factory, car, option)

@@ -357,10 +357,21 @@ fn Allocation.make_room(edit self, award: Award, edit showrooms: Showrooms?) -> 
   losers
 }
 
-// Takes back a car that wasn't declined, and returns the dealer that had it.
+// Takes back a car, and returns the dealer that had it. A decline also closes that dealer's choices
+// of the car's version.
 fn Allocation.take_back(edit self, at: Size, take cause: Cause) -> Size {
   proved require at < @list.cars.size and @may_take_back(@list.cars[at], cause)
-  claim @keeps_plan_of(old self) and @list.cars.size == old @list.cars.size
+  claim identical(@list.factory, old @list.factory) and @dealers == old @dealers
+  claim @keeps_rates_of(old self) and @list.cars.size == old @list.cars.size
+  claim if old cause is :declined {
+    (old @list.cars)[at].award is some(award) and every request: Request {
+      @withdrawn.has(request)
+        == ((old @withdrawn).has(request) or is_choice_of_same(@dealers, request, award))
+    }
+  } else {
+    @keeps_plan_of(old self)
+  }
+
   claim every other, car in old @list.cars { other == at or @list.cars[other] == car }
   claim @list.cars[at].award is none
     and (old @list.cars)[at].award is some(award)
@@ -372,8 +383,32 @@ fn Allocation.take_back(edit self, at: Size, take cause: Cause) -> Size {
     dealer == result or @standings[dealer] == standing
   }
 
-  dealer = @list.cars[at].award?.request.dealer else panic("only an awarded car is taken back")
+  award = @list.cars[at].award else panic("only an awarded car is taken back")
+  dealer = award.request.dealer
+  if cause is :declined { close_choices(edit @withdrawn, @dealers, award) }
   @list.take_back(at, cause)
   @standings[dealer].cars -= 1
   dealer
+}
+
+// Closes each of the award's dealer's choices that names its version.
+fn close_choices(edit withdrawn: Set<Request>, dealers: [Dealer], award: Award) {
+  proved require award.request.dealer < dealers.size
+  claim every request: Request {
+    withdrawn.has(request)
+      == ((old withdrawn).has(request) or is_choice_of_same(dealers, request, award))
+  }
+
+  dealer = award.request.dealer
+  for position, choice in dealers[dealer].choices {
+    invariant every request: Request {
+      withdrawn.has(request)
+        == ((old withdrawn).has(request)
+          or (is_choice_of_same(dealers, request, award) and request.position < position))
+    }
+
+    if choice.version == award.version {
+      withdrawn.add(Request { dealer, purpose: :showroom, position })
+    }
+  }
 }
