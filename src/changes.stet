@@ -1,6 +1,104 @@
 // Changes to a list that's already out. Each is checked before anything is edited.
 part of allocation
 
+// Why a decline or another change can't be made. In a string, it also names what it holds.
+pub table Refusal              | message: Str {
+  no_such_car                  | "it isn't on the build list"
+  not_theirs                   | "it isn't awarded to that dealer"
+  customers_car                | "it fills a customer's order"
+  other_version(present: Text) | "the car is now another version"
+  no_such_dealer               | "no dealer has that name"
+  no_such_version              | "the factory has no such version"
+  empty_id                     | "an order's id can't be empty"
+  id_was_used                  | "that order id has already been used"
+  no_such_option               | "the factory has no such option"
+  no_such_order                | "no order has that id"
+  already_verified             | "the order is already verified"
+  order_cancelled              | "the order was cancelled"
+  option_used_up(List<Text>)   | "its car would go over an option's limit, even with no showroom cars"
+}
+
+Refusal is Shown {
+  fn text(self) -> Text {
+    match self {
+      :other_version(present) => "the car's version is now {present}"
+      :option_used_up(options) =>
+        "its car would go over the limit for {options.join(" and ")}, even with no showroom cars"
+      else => @message
+    }
+  }
+}
+
+// Takes back a showroom car, by its number from 1, and offers it to the other dealers. Its dealer
+// is offered no more of that version this month. If it names a version, the car has to match.
+pub fn Allocation.decline(edit self, car_number: Int, dealer_name: Str, version: Str? = none)
+    fails Refusal {
+  claim never panics
+  claim terminates
+  claim never uses BuildList.assign except [Allocation.give]
+  claim never uses BuildList.take_back except [Allocation.take_back]
+  claim if fails { identical(self, old self) }
+  claim identical(@list.factory, old @list.factory) and @dealers == old @dealers
+  claim every at, standing in old @standings { has_same_rate(@standings[at], standing) }
+
+  // A dealer can decline any showroom car of its own that's of the version it means, and no other.
+  claim succeeds
+    == (1 <= car_number <= old @list.cars.size
+      and (old @list.cars)[car_number - 1].award is some(award)
+      and award.request.purpose is :showroom
+      and @dealers[award.request.dealer].name == dealer_name
+      and (version is none or version == award.version))
+  claim if fails :other_version(present) {
+    @list.cars.get(car_number - 1)?.award?.version == present
+  }
+
+  // The car remembers the decline, and is left over only if no showroom can take it.
+  claim if succeeds {
+    (old @list.cars)[car_number - 1].award is some(award)
+      and declines_of(@list.cars[car_number - 1])
+        == declines_of((old @list.cars)[car_number - 1]) + [loss_of(award, :declined)]
+  }
+
+  claim if succeeds {
+    every request: Request { request.purpose != :showroom or not @can_award(request) }
+  }
+
+  // It closes this dealer's choices of this version, and nothing else.
+  claim if succeeds {
+    (old @list.cars)[car_number - 1].award is some(award) and every request: Request {
+      @withdrawn.has(request)
+        == ((old @withdrawn).has(request) or is_choice_of_same(@dealers, request, award))
+    }
+  }
+
+  // No other car is marked as declined, which would keep it from a dealer.
+  claim every at, car in @list.cars {
+    at == car_number - 1
+      or if (old @list.cars).get(at) is some(before) {
+        declines_of(car) == declines_of(before)
+      } else {
+        declines_of(car).is_empty()
+      }
+  }
+
+  // Every other award stands.
+  claim @list.cars.size >= old @list.cars.size and every at, car in old @list.cars {
+    at == car_number - 1 or car.award is none or @list.cars[at] == car
+  }
+
+  if not 1 <= car_number <= @list.cars.size { fail Refusal.no_such_car }
+  award = @list.cars[car_number - 1].award else fail Refusal.not_theirs
+  if @dealers[award.request.dealer].name != dealer_name { fail Refusal.not_theirs }
+  if award.request.purpose is :customer { fail Refusal.customers_car }
+  if version is some(meant) and meant != award.version { fail Refusal.other_version(award.version) }
+
+  _ = @take_back(car_number - 1, :declined)
+  proof stays_crowded_out(old @list, @list)
+
+  // An order that's still waiting didn't fit before any showroom had a car, so it won't fit now.
+  @share(:showroom)
+}
+
 // Adds a verified order to the end of a dealer's list, and serves it if it can be built.
 pub fn Allocation.add_order(edit self, dealer_name: Str, id: Str, version: Str) fails Refusal {
   claim never panics
@@ -316,99 +414,4 @@ fn Allocation.find_car(self, order: Request) -> Size? {
   }
 
   @list.cars.find_where(car => car.award?.request == order)
-}
-
-// Takes back showroom cars until an order has its options and a free car. It returns the dealers
-// that lost one. `showrooms` is filled in when it's first needed.
-fn Allocation.make_room(edit self, award: Award, edit showrooms: Showrooms?) -> List<Size> {
-  proved require award.request.purpose is :customer and @can_award(award.request)
-  proved require asked_version(@dealers, award.request) == award.version
-    and @is_indexed_by(showrooms)
-  claim @list.can_build(award.version, :showroom)
-    and @list.has_free_car_for(award.request.dealer, :customer)
-  claim @only_serves(old self) and @keeps_customers_of(old self) and @is_indexed_by(showrooms)
-  claim every at, car in old @list.cars { is_for_showroom(car) or @list.cars[at] == car }
-  claim every loser in result { loser < @dealers.size }
-  claim every dealer, standing in old @standings {
-    result.has(dealer) or @standings[dealer] == standing
-  }
-
-  var losers = List<Size>()
-  while @list.shortage(award.version, :showroom) is not none or not @list.has_free_car() {
-    decreases @list.award_count()
-    invariant @only_serves(old self) and @keeps_customers_of(old self) and @is_indexed_by(showrooms)
-    invariant every at, car in old @list.cars { is_for_showroom(car) or @list.cars[at] == car }
-    invariant every loser in losers { loser < @dealers.size }
-    invariant every dealer, standing in old @standings {
-      losers.has(dealer) or @standings[dealer] == standing
-    }
-
-    options = @list.factory.versions[award.version]
-    lacking = @list.used_up_options(:showroom).filter(option => options.has(option))
-    proof some_showroom_is_in_way(@list, award.version, award.request.dealer)
-    var held = showrooms.take() else Showrooms(@list, @dealers.size)
-    at = held.take_for_order(@list, @standings, award.request.dealer, lacking)
-      else panic("a showroom car is in the way")
-    showrooms = held
-    proof best_match_is_in_way(self, award, lacking, @list.cars[at])
-    losers.push(@take_back(at, :order(award.request)))
-  }
-
-  losers
-}
-
-// Takes back a car, and returns the dealer that had it. A decline also closes that dealer's choices
-// of the car's version.
-fn Allocation.take_back(edit self, at: Size, take cause: Cause) -> Size {
-  proved require at < @list.cars.size and @may_take_back(@list.cars[at], cause)
-  claim identical(@list.factory, old @list.factory) and @dealers == old @dealers
-  claim @keeps_rates_of(old self) and @list.cars.size == old @list.cars.size
-  claim if old cause is :declined {
-    (old @list.cars)[at].award is some(award) and every request: Request {
-      @withdrawn.has(request)
-        == ((old @withdrawn).has(request) or is_choice_of_same(@dealers, request, award))
-    }
-  } else {
-    @keeps_plan_of(old self)
-  }
-
-  claim every other, car in old @list.cars { other == at or @list.cars[other] == car }
-  claim @list.cars[at].award is none
-    and (old @list.cars)[at].award is some(award)
-    and @list.cars[at].history == (old @list.cars)[at].history + [loss_of(award, old cause)]
-  claim (old @list.cars)[at].award is some(award)
-    and (old @list).has_totals_of(@list, award)
-    and result == award.request.dealer
-  claim result < @dealers.size and every dealer, standing in old @standings {
-    dealer == result or @standings[dealer] == standing
-  }
-
-  award = @list.cars[at].award else panic("only an awarded car is taken back")
-  dealer = award.request.dealer
-  if cause is :declined { close_choices(edit @withdrawn, @dealers, award) }
-  @list.take_back(at, cause)
-  @standings[dealer].cars -= 1
-  dealer
-}
-
-// Closes each of the award's dealer's choices that names its version.
-fn close_choices(edit withdrawn: Set<Request>, dealers: [Dealer], award: Award) {
-  proved require award.request.dealer < dealers.size
-  claim every request: Request {
-    withdrawn.has(request)
-      == ((old withdrawn).has(request) or is_choice_of_same(dealers, request, award))
-  }
-
-  dealer = award.request.dealer
-  for position, choice in dealers[dealer].choices {
-    invariant every request: Request {
-      withdrawn.has(request)
-        == ((old withdrawn).has(request)
-          or (is_choice_of_same(dealers, request, award) and request.position < position))
-    }
-
-    if choice.version == award.version {
-      withdrawn.add(Request { dealer, purpose: :showroom, position })
-    }
-  }
 }
