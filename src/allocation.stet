@@ -1,10 +1,10 @@
-// Shares a month's cars among the dealers. Start with `allocate`. The cars are awarded in
-// sharing.stet, and changes.stet has what can happen to a list once it's out.
-part allocation_terms, changes, sharing
+// Shares a month's cars among the dealers. Start with `allocate`. sharing.stet makes the awards,
+// round.stet says whose turn it is, and changes.stet has what can happen to a list that's out.
+part allocation_terms, changes, round, sharing
 
 import ./build_list {
   Award, BuildList, Car, Cause, Purpose, Request, declines_of, fills, goes_to, has_option,
-  is_for_customer, is_for_showroom, loss_of, needs_option,
+  is_for_customer, is_free_for, is_for_showroom, loss_of, needs_option,
 }
 import ./line { Line }
 import ./month { Dealer, Factory, Month, Order }
@@ -69,7 +69,7 @@ pub fn allocate(plan: Month) -> Allocation {
   claim succeeds == plan.is_valid()
   claim never panics
   claim terminates
-  claim never uses BuildList.assign except [Allocation.give]
+  claim never uses BuildList.assign except [Allocation.give_to_order, Allocation.give_to_showroom]
   claim if succeeds {
     identical(result.list.factory, plan.factory) and result.dealers == plan.dealers
   }
@@ -136,6 +136,21 @@ pub fn Allocation.why_waiting(self, dealer: Size, position: Size) -> Wait? {
     none if @list.factory.production == 0 => :no_production
     none => :orders_took_production
   }
+}
+
+// Puts an award on a free car, and counts it toward its dealer's supply.
+fn Allocation.assign(edit self, at: Size, award: Award) {
+  proved require @wants_another(award.request)
+    and asked_version(@dealers, award.request) == award.version
+    and @list.can_build(award.version, :showroom)
+  proved require at < @list.factory.production
+    and (at == @list.cars.size
+      or (at < @list.cars.size
+        and is_free_for(@list.cars[at], award.request.dealer, award.request.purpose)))
+
+  @list.assign(at, award)
+  prove @standings[award.request.dealer].cars < 3 * u32.max_value()
+  @standings[award.request.dealer].cars += 1
 }
 
 // Takes back a car, and returns the dealer that had it. A decline also closes that dealer's choices

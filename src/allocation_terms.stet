@@ -53,6 +53,53 @@ spec fn Allocation.can_award(self, request: Request) -> Bool {
   @can_fill(request) and @list.has_car_for(request.dealer, request.purpose)
 }
 
+spec fn Allocation.has_served_all(self, purpose: Purpose) -> Bool {
+  every request: Request { request.purpose != purpose or not @can_award(request) }
+}
+
+// Whether an award is the one to make next. It can be made and is truly explained, no needier
+// dealer could have a car, and this one couldn't have anything higher on its list.
+spec fn Allocation.is_due(self, award: Award) -> Bool {
+  @can_award(award.request)
+    and asked_version(@dealers, award.request) == award.version
+    and @is_explained_truly(award)
+    and every other: Request {
+      if other.purpose == award.request.purpose and @can_award(other) {
+        not supply.runs_out_sooner(@standings[other.dealer], @standings[award.request.dealer])
+          and (other.dealer != award.request.dealer or other.position >= award.request.position)
+      }
+    }
+}
+
+// Whether this award has been made, and has made no room for another of its purpose.
+spec fn Allocation.has_given(self, before: Allocation, award: Award) -> Bool {
+  @only_serves(before)
+    and (any car in @list.cars { car.award == award })
+    and @room_for(award.request.purpose) == before.room_for(award.request.purpose) - 1
+    and @keeps_shortages_of(before, award.request)
+    and every request: Request {
+      if request.purpose == award.request.purpose and @can_award(request) {
+        before.can_award(request)
+      }
+    }
+}
+
+// Whether the line holds the present standing of every dealer that can take a car.
+spec fn Allocation.is_lined_up(self, round: Round) -> Bool { @is_lined_up_but_for(round, none, []) }
+
+// During a turn, one dealer is away from the line, and those that lost a car have yet to move up.
+spec fn Allocation.is_lined_up_but_for(self, round: Round, away: Size?, losers: [Size]) -> Bool {
+  (every standing in round.line.waiting() {
+    standing.dealer != away
+      and (@standings.get(standing.dealer) == standing or losers.has(standing.dealer))
+  })
+    and every request: Request {
+      if request.purpose == round.purpose and @can_award(request) and request.dealer != away {
+        round.line.waiting().has(@standings[request.dealer]) or losers.has(request.dealer)
+      }
+    }
+}
+
 // Whether an award's figures and shortages say how things stand right now.
 spec fn Allocation.is_explained_truly(self, award: Award) -> Bool {
   @standings.get(award.request.dealer) == award.standing
@@ -74,6 +121,10 @@ spec fn Allocation.are_shortages_above(self, request: Request, shortages: [Text]
 
 spec fn Allocation.is_true_bookmark(self, dealer: Size, purpose: Purpose, mark: Bookmark) -> Bool {
   @are_shortages_above(Request { dealer, purpose, position: mark.position }, mark.shortages)
+}
+
+spec fn Allocation.has_true_bookmarks(self, round: Round) -> Bool {
+  every dealer, bookmark in round.bookmarks { @is_true_bookmark(dealer, round.purpose, bookmark) }
 }
 
 // Whether every other request of the served one's purpose still wants what it did, and is still
@@ -134,10 +185,7 @@ proof fn stays_crowded_out(before: BuildList, after: BuildList) {
 }
 
 proof fn orders_were_served(allocation: Allocation) {
-  require every request: Request {
-    request.purpose != :customer or not allocation.can_award(request)
-  }
-
+  require allocation.has_served_all(:customer)
   claim allocation.puts_orders_first()
 }
 

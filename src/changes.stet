@@ -35,7 +35,7 @@ pub fn Allocation.decline(edit self, car_number: Int, dealer_name: Str, version:
     fails Refusal {
   claim never panics
   claim terminates
-  claim never uses BuildList.assign except [Allocation.give]
+  claim never uses BuildList.assign except [Allocation.give_to_order, Allocation.give_to_showroom]
   claim never uses BuildList.take_back except [Allocation.take_back]
   claim if fails { identical(self, old self) }
   claim identical(@list.factory, old @list.factory) and @dealers == old @dealers
@@ -59,9 +59,7 @@ pub fn Allocation.decline(edit self, car_number: Int, dealer_name: Str, version:
         == declines_of((old @list.cars)[car_number - 1]) + [loss_of(award, :declined)]
   }
 
-  claim if succeeds {
-    every request: Request { request.purpose != :showroom or not @can_award(request) }
-  }
+  claim if succeeds { @has_served_all(:showroom) }
 
   // It closes this dealer's choices of this version, and nothing else.
   claim if succeeds {
@@ -96,14 +94,14 @@ pub fn Allocation.decline(edit self, car_number: Int, dealer_name: Str, version:
   proof stays_crowded_out(old @list, @list)
 
   // An order that's still waiting didn't fit before any showroom had a car, so it won't fit now.
-  @share(:showroom)
+  @stock_showrooms()
 }
 
 // Adds a verified order to the end of a dealer's list, and serves it if it can be built.
 pub fn Allocation.add_order(edit self, dealer_name: Str, id: Str, version: Str) fails Refusal {
   claim never panics
   claim terminates
-  claim never uses BuildList.assign except [Allocation.give]
+  claim never uses BuildList.assign except [Allocation.give_to_order, Allocation.give_to_showroom]
   claim never uses BuildList.take_back except [Allocation.take_back]
   claim if fails {
     identical(self, old self)
@@ -142,7 +140,7 @@ pub fn Allocation.add_order(edit self, dealer_name: Str, id: Str, version: Str) 
 pub fn Allocation.verify(edit self, id: Str) fails Refusal {
   claim never panics
   claim terminates
-  claim never uses BuildList.assign except [Allocation.give]
+  claim never uses BuildList.assign except [Allocation.give_to_order, Allocation.give_to_showroom]
   claim never uses BuildList.take_back except [Allocation.take_back]
   claim if fails {
     identical(self, old self)
@@ -177,7 +175,7 @@ pub fn Allocation.verify(edit self, id: Str) fails Refusal {
 pub fn Allocation.cancel(edit self, id: Str) fails Refusal {
   claim never panics
   claim terminates
-  claim never uses BuildList.assign except [Allocation.give]
+  claim never uses BuildList.assign except [Allocation.give_to_order, Allocation.give_to_showroom]
   claim never uses BuildList.take_back except [Allocation.take_back]
   claim if fails {
     identical(self, old self)
@@ -210,7 +208,11 @@ pub fn Allocation.cancel(edit self, id: Str) fails Refusal {
 pub fn Allocation.amend(edit self, id: Str, version: Str) fails Refusal {
   claim never panics
   claim terminates
-  claim never uses BuildList.assign except [Allocation.give, Allocation.switch_car]
+  claim never uses BuildList.assign except [
+    Allocation.give_to_order,
+    Allocation.give_to_showroom,
+    Allocation.switch_car,
+  ]
   claim never uses BuildList.take_back except [Allocation.take_back]
   claim if fails
       or ((old self).find_order(id) is some(order)
@@ -298,15 +300,14 @@ fn Allocation.switch_car(edit self, at: Size, version: Str) {
 
   var showrooms: Showrooms? = none
   _ = @make_room(award, edit showrooms)
-  @list.assign(at, award)
-  @standings[dealer].cars += 1
+  @assign(at, award)
 }
 
 // Raises or cuts an option's limit. A cut takes back showrooms' cars before any customer's.
 pub fn Allocation.set_limit(edit self, option: Str, count: u32) fails Refusal {
   claim never panics
   claim terminates
-  claim never uses BuildList.assign except [Allocation.give]
+  claim never uses BuildList.assign except [Allocation.give_to_order, Allocation.give_to_showroom]
   claim never uses BuildList.take_back except [Allocation.take_back]
   claim if fails {
     identical(self, old self)
