@@ -25,7 +25,7 @@ pub type Allocation {
   claim every car in @list.cars {
     if car.award is some(award) { asked_version(@dealers, award.request) == award.version }
   }
-  claim every dealer in @dealers { @list.factory.offers_all_of(dealer) }
+  // Every version that's asked for is one of the factory's.
   claim every dealer in @dealers { dealer.asks_only_for(@wanted) }
   claim every version in @wanted { @list.factory.versions.has(version) }
   // A change can name every dealer, order, version and option, since none has an empty name.

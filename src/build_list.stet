@@ -288,19 +288,8 @@ pub fn BuildList.shortage(self, version: Str, purpose: Purpose = :showroom) -> r
   @factory.versions[version].first_where(option => @is_used_up(option, purpose))
 }
 
-// Whether a customer's car could go from one version to another, if showroom cars gave way.
-pub fn BuildList.can_switch(self, from: Str, to: Str) -> Bool {
-  proved require @factory.versions.has(from) and @factory.versions.has(to)
-  claim result == every option, limit in @factory.limits {
-    not needs_option(@factory, to, option)
-      or needs_option(@factory, from, option)
-      or @used_by_orders(option) < limit
-  }
-
-  @shortages_to_switch(from, to).is_empty()
-}
-
-// The options that keep a customer's car from such a switch, once each, in the new version's order.
+// The options that would keep a customer's car from going from one version to another, even if
+// showroom cars gave way. Each is named once, in the new version's order.
 pub fn BuildList.shortages_to_switch(self, from: Str, to: Str) -> List<Text> {
   proved require @factory.versions.has(from) and @factory.versions.has(to)
   claim every option: Text {
@@ -321,13 +310,6 @@ pub fn BuildList.shortages_to_switch(self, from: Str, to: Str) -> List<Text> {
   }
 
   shortages
-}
-
-// Whether the limits allow any version, wanted or not. It may read every one of them.
-pub fn BuildList.can_build_any(self, purpose: Purpose) -> Bool {
-  claim result or every version, _ in @factory.versions { not @can_build(version, purpose) }
-
-  @factory.versions.any((version, _) => @shortage(version, purpose) is none)
 }
 
 pub fn BuildList.has_free_car(self) -> Bool {

@@ -163,8 +163,7 @@ pub fn Allocation.verify(edit self, id: Str) fails Refusal {
 
   claim every at, car in old @list.cars { only_yields_to_orders(car, @list.cars[at]) }
 
-  order = @find_order(id) else fail Refusal.no_such_order
-  if @withdrawn.has(order) { fail Refusal.order_cancelled }
+  order = @order_to_change(id)
   if @dealers[order.dealer].orders[order.position].verified { fail Refusal.already_verified }
 
   @dealers[order.dealer].orders[order.position].verified = true
@@ -195,8 +194,7 @@ pub fn Allocation.cancel(edit self, id: Str) fails Refusal {
       }
   }
 
-  order = @find_order(id) else fail Refusal.no_such_order
-  if @withdrawn.has(order) { fail Refusal.order_cancelled }
+  order = @order_to_change(id)
 
   if @find_car(order) is some(at) { _ = @take_back(at, :cancelled) }
   @withdrawn.add(order)
@@ -258,16 +256,13 @@ pub fn Allocation.amend(edit self, id: Str, version: Str) fails Refusal {
     }
   }
 
-  order = @find_order(id) else fail Refusal.no_such_order
-  if @withdrawn.has(order) { fail Refusal.order_cancelled }
+  order = @order_to_change(id)
   if not @list.factory.versions.has(version) { fail Refusal.no_such_version }
   if @version_of(order) == version { return }
 
   if @find_car(order) is some(at) {
-    if not @list.can_switch(@version_of(order), version) {
-      fail Refusal.option_used_up(@list.shortages_to_switch(@version_of(order), version))
-    }
-
+    shortages = @list.shortages_to_switch(@version_of(order), version)
+    if not shortages.is_empty() { fail Refusal.option_used_up(shortages) }
     @switch_car(at, version)
   } else {
     @wanted.add(version)
@@ -386,6 +381,13 @@ fn Allocation.cut(edit self, option: Str, count: u32, purpose: Purpose) {
     at = cars.take_next() else return
     _ = @take_back(at, :cut(option))
   }
+}
+
+// The order with this id, unless there's none or it was cancelled.
+fn Allocation.order_to_change(self, id: Str) -> Request fails Refusal {
+  order = @find_order(id) else fail Refusal.no_such_order
+  if @withdrawn.has(order) { fail Refusal.order_cancelled }
+  order
 }
 
 fn Allocation.find_order(self, id: Str) -> Request? {

@@ -35,7 +35,7 @@ pub spec fn Factory.has_new_limit(self, before: Factory, option: Str, count: u32
 }
 
 // Whether every version that this dealer asks for is one of the factory's.
-pub spec fn Factory.offers_all_of(self, dealer: Dealer) -> Bool {
+spec fn Factory.offers_all_of(self, dealer: Dealer) -> Bool {
   (every order in dealer.orders { @versions.has(order.version) })
     and every choice in dealer.choices { @versions.has(choice.version) }
 }
