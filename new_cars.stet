@@ -48,3 +48,14 @@ pub fn to_text(outcome: Allocation) -> Text { report.to_text(outcome) }
 
 // Just the cars to build, for another program to read.
 pub fn to_csv(outcome: Allocation) -> Text { report.to_csv(outcome) }
+
+// Whatever a caller does, a car is only awarded, switched or taken back by a function that requires
+// a reason for it.
+claim never uses BuildList.assign except [
+  Allocation.give_to_order,
+  Allocation.give_to_showroom,
+  Allocation.switch_car,
+]
+
+claim never uses Allocation.switch_car except [Allocation.amend]
+claim never uses BuildList.take_back except [Allocation.take_back]

@@ -51,8 +51,18 @@ pub type Allocation {
       and @standings[at].cars
         == dealer.in_stock + dealer.in_transit + @list.cars.count(car => goes_to(car, at))
   }
-  // This only holds once the orders are filled. `allocate` makes it true, and it stays true.
+  // The public methods that edit an allocation are the six changes in changes.stet.
+  claim every pub method {
+    if fails { identical(self, old self) }
+  }
+  // Orders come first once `allocate` has filled them, and no change undoes that.
   claim every pub method { @puts_orders_first() or not (old self).puts_orders_first() }
+  // A change serves whoever it can. `decline` and `amend` say so for themselves.
+  claim every pub method except [decline, amend] { fails or @is_settled() }
+  // What the changes leave alone.
+  claim every pub method except [decline] { @keeps_records_of(old self) }
+  claim every pub method except [decline, cancel] { identical(@withdrawn, old @withdrawn) }
+  claim every pub method except [set_limit] { identical(@list.factory, old @list.factory) }
 
 // Why a customer's order has no car.
 pub type Wait =
@@ -69,7 +79,6 @@ pub fn allocate(plan: Month) -> Allocation {
   claim succeeds == plan.is_valid()
   claim never panics
   claim terminates
-  claim never uses BuildList.assign except [Allocation.give_to_order, Allocation.give_to_showroom]
   claim if succeeds {
     identical(result.list.factory, plan.factory) and result.dealers == plan.dealers
   }

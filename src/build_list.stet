@@ -351,7 +351,7 @@ pub fn BuildList.free_car_for(self, dealer: Size, purpose: Purpose = :showroom) 
 }
 
 // Awards the car that `free_car_for` named, or gives an amended order its own car back.
-pub fn BuildList.assign(edit self, at: Size, take award: Award) {
+internal fn BuildList.assign(edit self, at: Size, take award: Award) {
   require at < @factory.production, at == @cars.size or @cars[at].award is none
   proved require @factory.versions.has(award.version) and @can_build(award.version, :showroom)
   proved require at == @cars.size
@@ -414,7 +414,7 @@ fn leave_queue(edit queue: Deque<Size>, car: Size) {
 }
 
 // Takes back an awarded car, and releases its options.
-pub fn BuildList.take_back(edit self, at: Size, take cause: Cause) {
+internal fn BuildList.take_back(edit self, at: Size, take cause: Cause) {
   proved require at < @cars.size and @cars[at].award is not none
   claim identical(@factory, old @factory)
   claim @cars.size == old @cars.size and @cars[at].award is none
@@ -459,7 +459,7 @@ pub fn BuildList.take_back(edit self, at: Size, take cause: Cause) {
 }
 
 // Raises or cuts an option's limit. Any cars that are over it have to be taken back first.
-pub fn BuildList.set_limit(edit self, option: Str, count: u32) {
+internal fn BuildList.set_limit(edit self, option: Str, count: u32) {
   proved require @factory.limits.has(option) and @used(option) <= count
   claim @cars == old @cars and @has_declines_of(old self)
   claim @factory.has_new_limit(old @factory, option, count)

@@ -1,4 +1,5 @@
-// Changes to a list that's already out. Each is checked before anything is edited.
+// Changes to a list that's already out. Each is checked before anything is edited. The claims that
+// they share are below `Allocation`, and at the end of new_cars.stet.
 part of allocation
 
 // Why a decline or another change can't be made. In a string, it also names what it holds.
@@ -35,11 +36,7 @@ pub fn Allocation.decline(edit self, car_number: Int, dealer_name: Str, version:
     fails Refusal {
   claim never panics
   claim terminates
-  claim never uses BuildList.assign except [Allocation.give_to_order, Allocation.give_to_showroom]
-  claim never uses BuildList.take_back except [Allocation.take_back]
-  claim if fails { identical(self, old self) }
-  claim identical(@list.factory, old @list.factory) and @dealers == old @dealers
-  claim every at, standing in old @standings { has_same_rate(@standings[at], standing) }
+  claim @dealers == old @dealers and @keeps_rates_of(old self)
 
   // A dealer can decline any showroom car of its own that's of the version it means, and no other.
   claim succeeds
@@ -101,20 +98,11 @@ pub fn Allocation.decline(edit self, car_number: Int, dealer_name: Str, version:
 pub fn Allocation.add_order(edit self, dealer_name: Str, id: Str, version: Str) fails Refusal {
   claim never panics
   claim terminates
-  claim never uses BuildList.assign except [Allocation.give_to_order, Allocation.give_to_showroom]
-  claim never uses BuildList.take_back except [Allocation.take_back]
-  claim if fails {
-    identical(self, old self)
-  } else {
-    @is_settled() and @keeps_records_of(old self)
-  }
-
   claim succeeds
     == (id != ""
       and not (old self).has_order(id)
       and (old @list.factory).versions.has(version)
       and any dealer in old @dealers { dealer.name == dealer_name })
-  claim identical(@list.factory, old @list.factory) and identical(@withdrawn, old @withdrawn)
   claim if succeeds {
     any at, dealer in old @dealers {
       dealer.name == dealer_name
@@ -140,19 +128,10 @@ pub fn Allocation.add_order(edit self, dealer_name: Str, id: Str, version: Str) 
 pub fn Allocation.verify(edit self, id: Str) fails Refusal {
   claim never panics
   claim terminates
-  claim never uses BuildList.assign except [Allocation.give_to_order, Allocation.give_to_showroom]
-  claim never uses BuildList.take_back except [Allocation.take_back]
-  claim if fails {
-    identical(self, old self)
-  } else {
-    @is_settled() and @keeps_records_of(old self)
-  }
-
   claim succeeds
     == ((old self).find_order(id) is some(order)
       and not (old @withdrawn).has(order)
       and asked_quantity(old @dealers, order) == 0)
-  claim identical(@list.factory, old @list.factory) and identical(@withdrawn, old @withdrawn)
   claim if succeeds {
     (old self).find_order(id) is some(order) and every request: Request {
       asked_version(@dealers, request) == asked_version(old @dealers, request)
@@ -174,16 +153,8 @@ pub fn Allocation.verify(edit self, id: Str) fails Refusal {
 pub fn Allocation.cancel(edit self, id: Str) fails Refusal {
   claim never panics
   claim terminates
-  claim never uses BuildList.assign except [Allocation.give_to_order, Allocation.give_to_showroom]
-  claim never uses BuildList.take_back except [Allocation.take_back]
-  claim if fails {
-    identical(self, old self)
-  } else {
-    @is_settled() and @keeps_records_of(old self)
-  }
-
   claim succeeds == ((old self).find_order(id) is some(order) and not (old @withdrawn).has(order))
-  claim identical(@list.factory, old @list.factory) and @dealers == old @dealers
+  claim @dealers == old @dealers
   claim if succeeds {
     (old self).find_order(id) is some(order)
       and (every request: Request {
@@ -206,18 +177,13 @@ pub fn Allocation.cancel(edit self, id: Str) fails Refusal {
 pub fn Allocation.amend(edit self, id: Str, version: Str) fails Refusal {
   claim never panics
   claim terminates
-  claim never uses BuildList.assign except [
-    Allocation.give_to_order,
-    Allocation.give_to_showroom,
-    Allocation.switch_car,
-  ]
-  claim never uses BuildList.take_back except [Allocation.take_back]
-  claim if fails
-      or ((old self).find_order(id) is some(order)
-        and asked_version(old @dealers, order) == version) {
+
+  // Amending an order to the version that it has changes nothing, so there's nothing to settle.
+  claim if (old self).find_order(id) is some(order)
+      and asked_version(old @dealers, order) == version {
     identical(self, old self)
   } else {
-    @is_settled() and @keeps_records_of(old self)
+    fails or @is_settled()
   }
 
   claim succeeds
@@ -235,7 +201,6 @@ pub fn Allocation.amend(edit self, id: Str, version: Str) fails Refusal {
     }
   }
 
-  claim identical(@list.factory, old @list.factory) and identical(@withdrawn, old @withdrawn)
   claim if succeeds {
     (old self).find_order(id) is some(order)
       and is_amended(old @dealers, @dealers, order, version)
@@ -302,20 +267,12 @@ fn Allocation.switch_car(edit self, at: Size, version: Str) {
 pub fn Allocation.set_limit(edit self, option: Str, count: u32) fails Refusal {
   claim never panics
   claim terminates
-  claim never uses BuildList.assign except [Allocation.give_to_order, Allocation.give_to_showroom]
-  claim never uses BuildList.take_back except [Allocation.take_back]
-  claim if fails {
-    identical(self, old self)
-  } else {
-    @is_settled() and @keeps_records_of(old self)
-  }
-
   claim succeeds == (old @list.factory).limits.has(option)
   claim if succeeds {
     @list.factory.has_new_limit(old @list.factory, option, count)
   }
 
-  claim @dealers == old @dealers and identical(@withdrawn, old @withdrawn)
+  claim @dealers == old @dealers
 
   // A cut takes a customer's car only if customers' cars alone are over the new limit.
   claim every at, car in old @list.cars {

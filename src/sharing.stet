@@ -48,8 +48,8 @@ fn Allocation.stock_showrooms(edit self) {
   }
 }
 
-// Every award to an order is made here, so each one is due. It returns the dealers that lost a
-// showroom car to make room for it.
+// Every award to an order is made here, as new_cars.stet claims, so each one has to be due. It
+// returns the dealers that lost a showroom car to make room for it.
 fn Allocation.give_to_order(edit self, award: Award, edit showrooms: Showrooms?) -> List<Size> {
   proved require award.request.purpose is :customer and @is_due(award)
   proved require @is_indexed_by(showrooms)
@@ -65,7 +65,7 @@ fn Allocation.give_to_order(edit self, award: Award, edit showrooms: Showrooms?)
   losers
 }
 
-// Every award to a showroom is made here, so each one is due.
+// Every award to a showroom is made here, so each of those has to be due too.
 fn Allocation.give_to_showroom(edit self, award: Award) {
   proved require award.request.purpose is :showroom and @is_due(award)
   claim @has_given(old self, award) and @only_adds_to(old self)
