@@ -158,7 +158,7 @@ fn Allocation.assign(edit self, at: Size, award: Award) {
         and is_free_for(@list.cars[at], award.request.dealer, award.request.purpose)))
 
   @list.assign(at, award)
-  prove @standings[award.request.dealer].cars < 3 * u32.max_value()
+  prove @standings[award.request.dealer].cars < supply.most_cars
   @standings[award.request.dealer].cars += 1
 }
 

@@ -42,7 +42,9 @@ pub fn Cut.new(list: BuildList, standings: [Standing], option: Str, purpose: Pur
     }
   }
 
-  // Each car that a dealer gives up ranks it earlier, so all its turns can be worked out now.
+  // Each car that a dealer gives up ranks it earlier, so all its turns can be worked out now. They
+  // were pushed in the cars' order and the sort is stable, so reading backward meets the car that's
+  // furthest down a list first, and among those the highest-numbered.
   turns.sort_by_int(turn => turn.position)
   var remaining = copy standings
   for place in reverse 0..turns.size {
@@ -79,18 +81,22 @@ pub fn Cut.take_next(edit self) -> Size? {
   @turns.pop(goes_first)?.car
 }
 
-// A showroom's car, by its positions in the build list, its dealer's choices and the held versions.
-data Held { car: Size, choice: Size, version: Size }
+// A version is a name, which is slow to look up, so the showrooms' index numbers them in two ways.
+type FactoryIndex = Size  // a position among all the factory's versions
+type Slot = Size          // a position among just the versions that showrooms hold
+
+// A showroom's car, by its positions in the build list and its dealer's choices.
+data Held { car: Size, choice: Size, slot: Slot }
 
 // The showrooms' cars. One change may serve thousands of orders, and they all search this, so it
 // knows only the versions that showrooms hold, and compares each with an option only once.
 pub type Showrooms {
   by_dealer: List<List<Held>>,
-  versions: List<Size>,  // the held versions, by their positions in the factory's
-  count_by_version: List<Size>,
-  versions_with: Map<Text, List<Bool>> = Map(),  // for each option that an order has lacked
+  index_by_slot: List<FactoryIndex>,
+  count_by_slot: List<Size>,                  // how many of the cars are of each slot's version
+  slots_with: Map<Text, List<Bool>> = Map(),  // for each option that an order has lacked
 }
-  claim @versions.size == @count_by_version.size and are_counted(@by_dealer, @count_by_version)
+  claim @index_by_slot.size == @count_by_slot.size and are_counted(@by_dealer, @count_by_slot)
   claim every cars in @by_dealer { are_distinct(cars) }
 
 pub fn Showrooms.new(list: BuildList, dealer_count: Size) -> Showrooms {
@@ -101,40 +107,42 @@ pub fn Showrooms.new(list: BuildList, dealer_count: Size) -> Showrooms {
   claim result.matches(list, dealer_count)
 
   var by_dealer = List.filled(dealer_count, List<Held>())
-  var versions = List<Size>(), count_by_version = List<Size>()
-  var places: List<Size?> = List.filled(list.factory.versions.size, none)  // of each in `versions`
+  var index_by_slot = List<FactoryIndex>(), count_by_slot = List<Size>()
+  var slot_by_index: List<Slot?> = List.filled(list.factory.versions.size, none)
   for at, car in list.cars {
-    invariant by_dealer.size == dealer_count and count_by_version.size == versions.size
-    invariant places.size == list.factory.versions.size
-    invariant every listed in versions { listed < places.size }
-    invariant every listed, place in places {
-      if place is some(version) { versions.get(version) == listed }
+    invariant by_dealer.size == dealer_count and count_by_slot.size == index_by_slot.size
+    invariant slot_by_index.size == list.factory.versions.size
+    invariant every index in index_by_slot { index < slot_by_index.size }
+    invariant every index, known in slot_by_index {
+      if known is some(slot) { index_by_slot.get(slot) == index }
     }
 
-    invariant are_counted(by_dealer, count_by_version)
-    invariant every count in count_by_version { count <= at }
+    invariant are_counted(by_dealer, count_by_slot)
+    invariant every count in count_by_slot { count <= at }
     invariant every cars in by_dealer { are_distinct(cars) }
     invariant every dealer, cars in by_dealer {
-      every held in cars { held.car < at and is_true(held, dealer, list, versions) }
+      every held in cars {
+        held.car < at and is_in_showroom(held, dealer, list, index_by_slot)
+      }
     }
 
     invariant every other in 0..at { is_held_if_showrooms(by_dealer, list, other) }
 
     award = car.award else continue
     if award.request.purpose is :customer { continue }
-    listed = list.factory.versions.position(award.version) else panic("an award has a version")
-    version = places[listed] else versions.size
-    if version == versions.size {
-      places[listed] = version
-      versions.push(listed)
-      count_by_version.push(0)
+    index = list.factory.versions.position(award.version) else panic("an award has a version")
+    slot = slot_by_index[index] else index_by_slot.size
+    if slot == index_by_slot.size {
+      slot_by_index[index] = slot
+      index_by_slot.push(index)
+      count_by_slot.push(0)
     }
 
-    by_dealer[award.request.dealer].push(Held { car: at, choice: award.request.position, version })
-    count_by_version[version] += 1
+    by_dealer[award.request.dealer].push(Held { car: at, choice: award.request.position, slot })
+    count_by_slot[slot] += 1
   }
 
-  Showrooms { by_dealer, versions, count_by_version }
+  Showrooms { by_dealer, index_by_slot, count_by_slot }
 }
 
 // Removes the car to take back for an order of the buyer's, and returns its position in the list.
@@ -165,109 +173,109 @@ pub fn Showrooms.take_for_order(
     }
   }
 
-  would_do = @best_versions(list.factory, lacking)
+  would_do = @best_slots(list.factory, lacking)
   prove every at, car in list.cars {
     if is_for_showroom(car) { @counts_car(list, car, lacking) }
   } by {
     car_is_counted(self, list, standings.size, at, lacking)
   }
 
-  prove every version, count in @count_by_version {
+  prove every slot, count in @count_by_slot {
     (count > 0) == any cars in @by_dealer {
-      any held in cars { held.version == version }
+      any held in cars { held.slot == slot }
     }
   }
 
   dealer = try @giver(standings, buyer, would_do)
-  place =
-    try @by_dealer[dealer].find_max_by(held => (would_do[held.version], held.choice, held.car))
-  prove is_true(@by_dealer[dealer][place], dealer, list, @versions)
+  place = try @by_dealer[dealer].find_max_by(held => (would_do[held.slot], held.choice, held.car))
+  prove is_in_showroom(@by_dealer[dealer][place], dealer, list, @index_by_slot)
   spec best = @by_dealer[dealer][place]
-  prove would_do[best.version]
-    and score_of(list.factory, @versions[best.version], lacking)
+  prove would_do[best.slot]
+    and score_of(list.factory, @index_by_slot[best.slot], lacking)
       == lacking.count(option => has_option(list.factory, list.cars[best.car], option))
   held = @by_dealer[dealer].swap_remove(place)
-  @count_by_version[held.version] -= 1
+  @count_by_slot[held.slot] -= 1
   held.car
 }
 
-// For each held version, whether it has as many of these options as any showroom car does.
-fn Showrooms.best_versions(edit self, factory: Factory, lacking: [Text]) -> List<Bool> {
+// For each slot, whether its version has as many of these options as any showroom car does.
+fn Showrooms.best_slots(edit self, factory: Factory, lacking: [Text]) -> List<Bool> {
   proved require @knows_versions_of(factory)
   claim @knows_versions_of(factory)
-  claim identical(self, Showrooms { ..old self, versions_with: @versions_with })
-  claim result.size == @count_by_version.size
-  claim (any count in @count_by_version { count > 0 })
-    == any version, count in @count_by_version { count > 0 and result[version] }
+  claim identical(self, Showrooms { ..old self, slots_with: @slots_with })
+  claim result.size == @count_by_slot.size
+  claim (any count in @count_by_slot { count > 0 })
+    == any slot, count in @count_by_slot { count > 0 and result[slot] }
   claim every best, is_best in result {
-    every version, count in @count_by_version {
+    every slot, count in @count_by_slot {
       if is_best and count > 0 {
-        score_of(factory, @versions[version], lacking)
-          <= score_of(factory, @versions[best], lacking)
+        score_of(factory, @index_by_slot[slot], lacking)
+          <= score_of(factory, @index_by_slot[best], lacking)
       }
     }
   }
 
-  var scores = List.filled(@versions.size, Size(0))
+  var scores = List.filled(@index_by_slot.size, Size(0))
   for done, option in lacking {
-    invariant @knows_versions_of(factory) and scores.size == @versions.size
-    invariant every version, score in scores {
-      score == score_of(factory, @versions[version], lacking[..done])
+    invariant @knows_versions_of(factory) and scores.size == @index_by_slot.size
+    invariant every slot, score in scores {
+      score == score_of(factory, @index_by_slot[slot], lacking[..done])
     }
 
-    if not @versions_with.has(option) {
-      @versions_with[option] = @versions.map(at => factory.versions.value_at(at).has(option))
+    if not @slots_with.has(option) {
+      @slots_with[option] =
+        @index_by_slot.map(index => factory.versions.value_at(index).has(option))
     }
 
-    has_it = @versions_with[option]
-    for version, edit score in scores { score += Int(has_it[version]) }
+    has_it = @slots_with[option]
+    for slot, edit score in scores { score += Int(has_it[slot]) }
   }
 
   var most = 0
-  for version, count in @count_by_version {
-    invariant every done in 0..version { @count_by_version[done] == 0 or scores[done] <= most }
-    invariant (most == 0 and every done in 0..version { @count_by_version[done] == 0 })
-      or any done in 0..version { @count_by_version[done] > 0 and scores[done] == most }
+  for slot, count in @count_by_slot {
+    invariant every done in 0..slot { @count_by_slot[done] == 0 or scores[done] <= most }
+    invariant (most == 0 and every done in 0..slot { @count_by_slot[done] == 0 })
+      or any done in 0..slot { @count_by_slot[done] > 0 and scores[done] == most }
 
-    if count > 0 { most = max(most, scores[version]) }
+    if count > 0 { most = max(most, scores[slot]) }
   }
 
   scores.map(score => score == most)
 }
 
-// The dealer to take a car of one of these versions from.
+// The dealer to take a car from. `would_do` says of each slot whether its cars will serve.
 fn Showrooms.giver(self, standings: [Standing], buyer: Size, would_do: [Bool]) -> Size? {
   proved require buyer < @by_dealer.size
     and standings.size == @by_dealer.size
-    and would_do.size == @count_by_version.size
+    and would_do.size == @count_by_slot.size
   proved require every dealer, cars in @by_dealer {
     standings[dealer].dealer == dealer and (cars.is_empty() or standings[dealer].cars > 0)
   }
 
   claim if result is some(dealer) {
-    dealer < @by_dealer.size and any held in @by_dealer[dealer] { would_do[held.version] }
+    dealer < @by_dealer.size and any held in @by_dealer[dealer] { would_do[held.slot] }
   } else {
     every cars in @by_dealer {
-      every held in cars { not would_do[held.version] }
+      every held in cars { not would_do[held.slot] }
     }
   }
 
-  if @by_dealer[buyer].any(held => would_do[held.version]) { return buyer }
+  if @by_dealer[buyer].any(held => would_do[held.slot]) { return buyer }
   var last: Standing? = none
   for dealer, cars in @by_dealer {
     invariant if last is some(other) {
       other.dealer < @by_dealer.size
-        and any held in @by_dealer[other.dealer] { would_do[held.version] }
+        and any held in @by_dealer[other.dealer] { would_do[held.slot] }
     } else {
       every done in 0..dealer {
-        every held in @by_dealer[done] { not would_do[held.version] }
+        every held in @by_dealer[done] { not would_do[held.slot] }
       }
     }
 
     if cars.is_empty() { continue }
     standing = without_a_car(standings[dealer])
     if last is some(other) and comes_before(standing, other) { continue }
-    if cars.any(held => would_do[held.version]) { last = standing }
+    if cars.any(held => would_do[held.slot]) { last = standing }
   }
 
   last?.dealer

@@ -26,14 +26,14 @@ pub spec fn Cut.matches(self, list: BuildList, option: Str, purpose: Purpose) ->
   every at: Int { @turns_of(at) == Int(can_cut(list, at, option, purpose)) }
 }
 
-spec fn held_of(by_dealer: [List<Held>], version: Int) -> Int {
-  by_dealer.sum(cars => cars.count(held => held.version == version))
+spec fn held_of(by_dealer: [List<Held>], slot: Int) -> Int {
+  by_dealer.sum(cars => cars.count(held => held.slot == slot))
 }
 
 spec fn are_counted(by_dealer: [List<Held>], counts: [Size]) -> Bool {
   (every cars in by_dealer {
-    every held in cars { held.version < counts.size }
-  }) and every version, count in counts { count == held_of(by_dealer, version) }
+    every held in cars { held.slot < counts.size }
+  }) and every slot, count in counts { count == held_of(by_dealer, slot) }
 }
 
 spec fn are_distinct(cars: [Held]) -> Bool {
@@ -42,14 +42,19 @@ spec fn are_distinct(cars: [Held]) -> Bool {
   }
 }
 
-// Whether the list has this car, in this version, in this dealer's showroom.
-spec fn is_true(held: Held, dealer: Int, list: BuildList, versions: [Size]) -> Bool {
+// Whether the list has this car, in its slot's version, in this dealer's showroom.
+spec fn is_in_showroom(
+  held: Held,
+  dealer: Int,
+  list: BuildList,
+  index_by_slot: [FactoryIndex],
+) -> Bool {
   held.car < list.cars.size
     and list.cars[held.car].award is some(award)
     and award.request.purpose is :showroom
     and award.request.dealer == dealer
-    and held.version < versions.size
-    and list.factory.versions.position(award.version) == versions[held.version]
+    and held.slot < index_by_slot.size
+    and list.factory.versions.position(award.version) == index_by_slot[held.slot]
 }
 
 spec fn is_held_if_showrooms(by_dealer: [List<Held>], list: BuildList, at: Int) -> Bool {
@@ -63,44 +68,46 @@ spec fn is_held_if_showrooms(by_dealer: [List<Held>], list: BuildList, at: Int) 
 
 // Whether its versions are this factory's, and what it remembers of their options is true.
 spec fn Showrooms.knows_versions_of(self, factory: Factory) -> Bool {
-  (every at in @versions { at < factory.versions.size })
-    and every option, has_it in @versions_with {
-      has_it.size == @versions.size and every version, at in @versions {
-        has_it[version] == factory.versions.value_at(at).has(option)
+  (every index in @index_by_slot { index < factory.versions.size })
+    and every option, has_it in @slots_with {
+      has_it.size == @index_by_slot.size and every slot, index in @index_by_slot {
+        has_it[slot] == factory.versions.value_at(index).has(option)
       }
     }
 }
 
-// Whether it has exactly the list's showroom cars, apart from one that's about to be taken back.
+// Whether it has exactly the list's showroom cars, apart from any that's about to be taken back.
 pub spec fn Showrooms.matches_without(
   self,
   list: BuildList,
   dealer_count: Int,
-  taken: Int,
+  taken: Size?,
 ) -> Bool {
   @by_dealer.size == dealer_count
     and @knows_versions_of(list.factory)
     and (every dealer, cars in @by_dealer {
-      every held in cars { held.car != taken and is_true(held, dealer, list, @versions) }
+      every held in cars {
+        held.car != taken and is_in_showroom(held, dealer, list, @index_by_slot)
+      }
     })
     and every at in 0..list.cars.size { at == taken or is_held_if_showrooms(@by_dealer, list, at) }
 }
 
 pub spec fn Showrooms.matches(self, list: BuildList, dealer_count: Int) -> Bool {
-  @matches_without(list, dealer_count, -1)
+  @matches_without(list, dealer_count, none)
 }
 
-// How many of these options the version at this position has.
-spec fn score_of(factory: Factory, version: Int, options: [Text]) -> Int {
-  entry = factory.versions.entry_list().get(version) else return 0
+// How many of these options the factory's version at this index has.
+spec fn score_of(factory: Factory, index: Int, options: [Text]) -> Int {
+  entry = factory.versions.entry_list().get(index) else return 0
   options.count(option => entry.value.has(option))
 }
 
-// Whether a car is counted under a held version, and scores what that version does.
+// Whether a car is counted under a slot, and scores what that slot's version does.
 spec fn Showrooms.counts_car(self, list: BuildList, car: Car, lacking: [Text]) -> Bool {
-  any version, count in @count_by_version {
+  any slot, count in @count_by_slot {
     count > 0
-      and score_of(list.factory, @versions[version], lacking)
+      and score_of(list.factory, @index_by_slot[slot], lacking)
         == lacking.count(option => has_option(list.factory, car, option))
   }
 }
@@ -119,7 +126,7 @@ proof fn car_is_counted(
 
   award = list.cars[at].award else return
   held = showrooms.by_dealer[award.request.dealer].first_where(one => one.car == at) else return
-  prove showrooms.count_by_version[held.version] > 0
-  prove score_of(list.factory, showrooms.versions[held.version], lacking)
+  prove showrooms.count_by_slot[held.slot] > 0
+  prove score_of(list.factory, showrooms.index_by_slot[held.slot], lacking)
     == lacking.count(option => has_option(list.factory, list.cars[at], option))
 }

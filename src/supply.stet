@@ -44,7 +44,11 @@ pub data Standing {
   is_rate_average: Bool = false,  // whether that's the dealers' average, and not its own
 }
 
-pub type Cars = Int where 0 <= it <= 3 * Int(u32.max_value())
+// A dealer's cars are the sum of three counts that each fit a u32: in stock, in transit and
+// awarded.
+pub const most_cars = 3 * Int(u32.max_value())
+
+pub type Cars = Int where 0 <= it <= most_cars
 
 // A number of days, as a fraction. A denominator of 0 means forever.
 pub data Days { numerator: i128, denominator: u32 }
