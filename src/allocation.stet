@@ -156,6 +156,9 @@ fn Allocation.assign(edit self, at: Size, award: Award) {
     and (at == @list.cars.size
       or (at < @list.cars.size
         and is_free_for(@list.cars[at], award.request.dealer, award.request.purpose)))
+  claim every dealer, standing in old @standings {
+    dealer == award.request.dealer or @standings[dealer] == standing
+  }
 
   @list.assign(at, award)
   prove @standings[award.request.dealer].cars < supply.most_cars

@@ -227,6 +227,10 @@ pub fn Allocation.amend(edit self, id: Str, version: Str) fails Refusal {
 
   if @find_car(order) is some(at) {
     shortages = @list.shortages_to_switch(@version_of(order), version)
+    prove if shortages.first() is some(option) {
+      @list.is_short_for(@list.cars[at], version, option)
+    }
+
     if not shortages.is_empty() { fail Refusal.option_used_up(shortages) }
     @switch_car(at, version)
   } else {

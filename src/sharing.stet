@@ -53,7 +53,8 @@ fn Allocation.stock_showrooms(edit self) {
 fn Allocation.give_to_order(edit self, award: Award, edit showrooms: Showrooms?) -> List<Size> {
   proved require award.request.purpose is :customer and @is_due(award)
   proved require @is_indexed_by(showrooms)
-  claim @has_given(old self, award) and @is_indexed_by(showrooms)
+  claim @has_given(old self, award)
+  claim @is_indexed_by(showrooms)
   claim every loser in result { loser < @dealers.size }
   claim every dealer, standing in old @standings {
     dealer == award.request.dealer or result.has(dealer) or @standings[dealer] == standing
@@ -62,6 +63,14 @@ fn Allocation.give_to_order(edit self, award: Award, edit showrooms: Showrooms?)
   losers = @make_room(award, edit showrooms)
   at = @list.free_car_for(award.request.dealer, :customer) else panic("room has been made")
   @assign(at, award)
+  prove @only_serves(old self)
+  prove @list.cars[at].award == award
+  prove @room_for(:customer) == (old self).room_for(:customer) - 1
+  prove @keeps_shortages_of(old self, award.request)
+  prove every request: Request {
+    if request.purpose is :customer and @can_award(request) { (old self).can_award(request) }
+  }
+
   losers
 }
 
