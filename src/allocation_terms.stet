@@ -356,6 +356,11 @@ spec fn Allocation.has_order(self, id: Str) -> Bool {
   }
 }
 
+proof fn nothing_is_left_to_cut(list: BuildList, option: Str, purpose: Purpose) {
+  require every at: Int { not recall.can_cut(list, at, option, purpose) }
+  claim list.used_by_orders(option) == if purpose is :showroom { list.used(option) } else { 0 }
+}
+
 proof fn some_showroom_is_in_way(list: BuildList, version: Str, dealer: Int) {
   require list.can_build(version, :customer), list.has_car_for(dealer, :customer)
   require not list.can_build(version, :showroom) or not list.has_free_car_for(dealer, :customer)

@@ -166,7 +166,6 @@ pub fn Allocation.cancel(edit self, id: Str) fails Refusal {
   }
 
   order = @order_to_change(id)
-
   if @find_car(order) is some(at) { _ = @take_back(at, :cancelled) }
   @withdrawn.add(order)
   @settle()
@@ -339,7 +338,11 @@ fn Allocation.cut(edit self, option: Str, count: u32, purpose: Purpose) {
       @list.cars[at] == car or recall.can_cut(old @list, at, option, purpose)
     }
 
-    at = cars.take_next() else return
+    at = cars.take_next() else {
+      proof nothing_is_left_to_cut(@list, option, purpose)
+      return
+    }
+
     _ = @take_back(at, :cut(option))
   }
 }
