@@ -156,12 +156,16 @@ fn Allocation.assign(edit self, at: Size, award: Award) {
     and (at == @list.cars.size
       or (at < @list.cars.size
         and is_free_for(@list.cars[at], award.request.dealer, award.request.purpose)))
+  claim @keeps_plan_of(old self) and @list.has_totals_of(old @list, award)
+  claim @list.cars[at].award == award and every other, car in old @list.cars {
+    @list.cars[other].history == car.history and (other == at or @list.cars[other] == car)
+  }
+
   claim every dealer, standing in old @standings {
     dealer == award.request.dealer or @standings[dealer] == standing
   }
 
   @list.assign(at, award)
-  prove @standings[award.request.dealer].cars < supply.most_cars
   @standings[award.request.dealer].cars += 1
 }
 

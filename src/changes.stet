@@ -261,8 +261,12 @@ fn Allocation.switch_car(edit self, at: Size, version: Str) {
   @wanted.add(version)
   @dealers[dealer].orders[award.request.position].version = version
 
+  spec freed = @list.cars[at]
   var showrooms: Showrooms? = none
   _ = @make_room(award, edit showrooms)
+
+  // Making room takes only showroom cars, so it adds nothing to this one's history.
+  prove @list.cars[at] == freed
   @assign(at, award)
 }
 

@@ -65,7 +65,6 @@ fn Allocation.give_to_order(edit self, award: Award, edit showrooms: Showrooms?)
   @assign(at, award)
   prove @only_serves(old self)
   prove @list.cars[at].award == award
-  prove @room_for(:customer) == (old self).room_for(:customer) - 1
   prove @keeps_shortages_of(old self, award.request)
   prove every request: Request {
     if request.purpose is :customer and @can_award(request) { (old self).can_award(request) }
@@ -85,7 +84,6 @@ fn Allocation.give_to_showroom(edit self, award: Award) {
   at = @list.free_car_for(award.request.dealer, :showroom) else panic("a car is free")
   @assign(at, award)
   proof stays_crowded_out(old @list, @list)
-  prove every request: Request { (old self).can_award(request) or not @can_award(request) }
 }
 
 // Takes back showroom cars until an order has its options and a free car. It returns the dealers

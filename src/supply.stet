@@ -46,7 +46,7 @@ pub data Standing {
 
 // A dealer's cars are the sum of three counts that each fit a u32: in stock, in transit and
 // awarded.
-pub const most_cars = 3 * Int(u32.max_value())
+const most_cars = 3 * Int(u32.max_value())
 
 pub type Cars = Int where 0 <= it <= most_cars
 
