@@ -6,6 +6,7 @@ import ./samples { march, march_json }
 const march_declines: [u8] = embed "../demo/declines.csv"
 const march_changes: [u8] = embed "../demo/changes.csv"
 const march_report: Str = embed "../demo/report.txt"
+const readme: Str = embed "../README.md"
 
 const headings = "change,dealer,car,order,version,option,count\n"
 
@@ -32,6 +33,12 @@ fn refused_change(number: Int, row: Str, reason: Str) -> CommandResult {
 }
 
 // The list, and the command's arguments
+
+test "README.md's example runs as shown" with scenarios {
+  with_demo(() => {
+    expect readme.contains("```text\n{run_command("march.json").stdout}```\n")
+  })
+}
 
 test "the demo prints its report" with scenarios {
   with_demo(() => {
