@@ -44,8 +44,8 @@ pub type BuildList {
   pub readonly factory: Factory,
   pub readonly cars: List<Car> = [],
 
-  // The rest follows from the cars, and is kept so that no award has to search them or their
-  // histories. The claims below say how.
+  // The rest is kept so that no award has to search the cars or their histories. The claims below
+  // say how it agrees with them.
   options_left: Map<Text, Left>,
   customers_cars: Size = 0,
   awarded: Map<Request, Size> = Map(),
